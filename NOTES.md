@@ -1,0 +1,19 @@
+# Notes
+
+## Open questions
+- **What is "so extreme" in a two-sided test?** With ties, a distribution can be lopsided, and the
+  two usual answers differ. We count the totals that are at least as far from the mean as the
+  observed one, and don't double the smaller tail. That keeps every exact p-value a count of real
+  arrangements, and makes Kruskal-Wallis on two groups agree with the rank-sum test.
+- **What becomes of a paired difference of zero?** It's left out before ranking, as Wilcoxon did,
+  and reported as a tie. Pratt's method, which ranks zeros too, isn't offered.
+
+## Rules that must always hold
+1. Only the order of my values matters. Relabeling them in a way that keeps their order leaves an
+   unpaired test's result identical.
+2. Values that tie share the average of the ranks that they cover.
+3. An exact p-value is the number of arrangements at least as extreme as mine, over the number of
+   all arrangements, with the ties just as they fell. Nothing in it is rounded or overflows.
+4. I get an approximation only if counting would pass the work limit, and it always says so.
+5. Wins, ties and losses count each pair once, for the right side.
+6. Data that can't be ranked, such as a NaN or an empty sample, is refused and not given a p-value.

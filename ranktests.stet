@@ -1,0 +1,3 @@
+// Compares samples of any ordered type by their ranks.
+
+pub module
