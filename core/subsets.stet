@@ -1,0 +1,69 @@
+// Counts the subsets whose total lies in a range. The items are split in two, and the two halves'
+// distributions are paired up, which is far less work than building the distribution of the whole.
+
+import big { Nat }
+import ./binomials { Binomials }
+import ./distribution { Block, Distribution }
+import ./work { Budget }
+
+// The totals from `lowest` to `highest`, including both. It's empty if `highest` is lower.
+pub data Span { lowest: Int, highest: Int }
+
+// Returns how many subsets of the blocks' items have a total in `span`. No total up to the span's
+// end may have more subsets than fit in `max_bits` bits.
+pub fn count(
+  take blocks: List<Block>,
+  span: Span,
+  max_bits: Size,
+  edit binomials: Binomials,
+  edit budget: Budget,
+) -> Nat {
+  require span.lowest >= 0
+
+  if span.highest < span.lowest { return Nat.zero() }
+
+  // The largest block is cheapest to add to an empty table, and may need a half to itself.
+  if blocks.find_max_by(block => block.size) is some(largest) {
+    blocks.insert(0, blocks.remove(largest))
+  }
+
+  middle = balanced_split(blocks, span.highest)
+  front = Distribution.of(blocks[..middle], span.highest, max_bits, edit binomials, edit budget)
+  back = Distribution.of(blocks[middle..], span.highest, max_bits, edit binomials, edit budget)
+
+  // `pairs_up_to` multiplies for each entry of its first table, and only adds for the second.
+  (small, large) = if front.size() <= back.size() { (front, back) } else { (back, front) }
+  up_to_end = small.pairs_up_to(large, span.highest, edit budget)
+  before_start = small.pairs_up_to(large, span.lowest - 1, edit budget)
+  up_to_end.checked_sub(before_start) else panic("a higher limit admits at least as many subsets")
+}
+
+// Returns where to cut the blocks so that the two tables are of about one size. Any cut gives the
+// same count.
+fn balanced_split(blocks: [Block], highest: Int) -> Size {
+  var front = Guess {}, back = Guess {}, start = 0, end = blocks.size
+  while start < end {
+    longer_front = front.adding(blocks[start], highest)
+    longer_back = back.adding(blocks[end - 1], highest)
+    if longer_front.entries() <= longer_back.entries() {
+      front = longer_front
+      start += 1
+    } else {
+      back = longer_back
+      end -= 1
+    }
+  }
+
+  start
+}
+
+// A rough size for a table. A few blocks give a total for each choice of how many to take from
+// each. With more, totals coincide, and there are about as many as the cube of the items.
+type Guess { choices: F64 = 1.0, items: F64 = 0.0 }
+
+fn Guess.adding(self, block: Block, highest: Int) -> Guess {
+  most = min(block.size, highest / block.score)
+  Guess { choices: @choices * F64(most + 1), items: @items + F64(block.size) }
+}
+
+fn Guess.entries(self) -> F64 { min(@choices, @items * @items * @items) }
