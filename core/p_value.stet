@@ -1,0 +1,49 @@
+// A p-value, and the one place that chooses between counting and approximating it.
+
+import big { Nat }
+import ./work { Budget, OverLimit }
+
+// Of `all` the arrangements that luck could have produced, `extreme` are at least as extreme as the
+// observed one, which is among them. The ratio isn't reduced.
+pub data Ratio { extreme: Nat, all: Nat } where not extreme.is_zero() and extreme.compare(all) <= 0
+
+// The chance of so extreme a result by luck. It's approximate only if counting would have passed
+// the work limit.
+pub type PValue = exact(Ratio) | approximate(F64)
+
+// Returns the p-value as a number from 0 to 1. An exact one is rounded to the nearest F64.
+pub fn PValue.value(self) -> F64 {
+  match self {
+    :exact(ratio) => ratio.extreme.to_integer().divide_to_float(ratio.all.to_integer())
+      else panic("a Ratio is between 0 and 1")
+    :approximate(chance) => chance
+  }
+}
+
+pub fn PValue.is_exact(self) -> Bool { self is :exact(_) }
+
+// Prints three significant digits and the label, as in "0.0286 (exact)".
+pub PValue is Shown {
+  fn text(self) -> Text {
+    "{three_digits(@value())} ({if @is_exact() { "exact" } else { "approximate" }})"
+  }
+}
+
+fn three_digits(chance: F64) -> Text {
+  // Smaller floats lose digits and then become 0, but no p-value is 0.
+  if chance < 1e-300 { return "<1e-300" }
+
+  exponent = chance.log10().floor().to_int() else panic("a p-value is finite")
+  digits = (chance * F64(10).powi(2 - exponent)).round().to_int() else panic("it's at most 1000")
+  "{F64.from_decimal(digits, exponent - 2)}"
+}
+
+pub fn count_or_approximate(
+  work_limit: Size,
+  count: fn(edit Budget) -> Ratio fails OverLimit,
+  approximate: fn() -> F64,
+) -> PValue {
+  var budget = Budget(work_limit)
+  ratio = count(edit budget) catch _ { return :approximate(approximate()) }
+  :exact(ratio)
+}
