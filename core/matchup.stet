@@ -1,0 +1,32 @@
+// How often one group beats another.
+
+// The pairs in which the first side had the higher value, the same value and the lower value.
+pub data Matchup { wins: Int, ties: Int, losses: Int } where wins >= 0 and ties >= 0 and losses >= 0
+
+// Sets each rank of `first` against each rank of `second`.
+pub fn between(first: [Int], second: [Int]) -> Matchup {
+  opponents = second.sorted()
+  var wins = 0, ties = 0, losses = 0
+  for rank in first {
+    below = opponents.partition_point(other => other < rank)
+    not_above = opponents.partition_point(other => other <= rank)
+    wins += below
+    ties += not_above - below
+    losses += opponents.size - not_above
+  }
+
+  Matchup { wins, ties, losses }
+}
+
+pub fn Matchup.pairs(self) -> Int { @wins + @ties + @losses }
+
+// Returns the share of the pairs that the first side wins, with a tie as half a win. It's 0.5 if
+// the sides are evenly matched.
+pub fn Matchup.win_rate(self) -> F64 { (F64(@wins) + F64(@ties) / 2.0) / F64(@pairs()) }
+
+pub Matchup is Shown {
+  fn text(self) -> Text {
+    "{@wins.with_noun("win", "wins")}, {@ties.with_noun("tie", "ties")}, "
+      + @losses.with_noun("loss", "losses")
+  }
+}
