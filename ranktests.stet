@@ -1,3 +1,55 @@
-// Compares samples of any ordered type by their ranks.
+// Compares samples of any ordered type by their ranks. A p-value is counted exactly, with the ties
+// as they fell, unless that would pass a work limit. Then it's approximated, and says so.
+//
+//     found = ranktests.rank_sum([4, 5, 5, 3, 5], [2, 3, 1, 3, 4], (a, b) => a <= b)
+//     Console.print("p = {found.p_value}, with {found.matchup}")
 
 pub module
+
+import ./core/matchup
+import ./core/p_value
+import ./core/rank_sum as two_samples
+import ./core/ranking
+import ./core/tails
+
+pub type Alternative = tails.Alternative
+pub type Matchup = matchup.Matchup
+pub type PValue = p_value.PValue
+pub type Ratio = p_value.Ratio
+pub type RankSum = two_samples.RankSum
+
+// How many steps a test may spend on an exact count, unless its caller says otherwise. A step is
+// about one operation on a 64-bit word, and these take about a second.
+pub const default_work_limit = 500_000_000
+
+// Why some data can't be tested. Positions count from 0.
+pub type Problem = empty_sample(Int) | not_an_order
+
+pub Problem is Shown {
+  fn text(self) -> Text {
+    match self {
+      :empty_sample(position) => "the sample at position {position} is empty"
+      :not_an_order =>
+        "the values can't be put in order: compare with <= and not <, " + "and leave out any NaN"
+    }
+  }
+}
+
+// Tests whether the values of one sample tend to be higher than those of another, independent one.
+// `at_most(a, b)` says whether a ranks no higher than b, as `a <= b` does.
+pub fn rank_sum<T>(
+  first: [T],
+  second: [T],
+  at_most: fn(T, T) -> Bool,
+  alternative: Alternative = :two_sided,
+  work_limit: Size = default_work_limit,
+) -> RankSum fails Problem {
+  if first.is_empty() { fail :empty_sample(0) }
+  if second.is_empty() { fail :empty_sample(1) }
+
+  var pool = List<read T>()
+  for value in first { pool.push(value) }
+  for value in second { pool.push(value) }
+  ranks = ranking.ranks(pool, (a, b) => at_most(a, b)) catch _ { fail :not_an_order }
+  two_samples.of_ranks(ranks, first.size, alternative, work_limit)
+}

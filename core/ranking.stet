@@ -39,3 +39,10 @@ pub fn ranks<T>(values: [T], at_most: fn(T, T) -> Bool) -> List<Int> fails NotAn
 pub fn ties_of(ranks: [Int]) -> List<Tie> {
   ranks.sorted().chunks_by(rank => rank).map(run => Tie { rank: run[0], size: run.size })
 }
+
+// Returns the sum of the squares of the ranks' distances from their mean. Ties make it smaller,
+// which is how the approximations allow for them.
+pub fn spread(ranks: [Int]) -> F64 {
+  mean = ranks.size + 1
+  F64(ranks.sum(rank => i128(rank - mean) * (rank - mean)))
+}

@@ -1,0 +1,77 @@
+// The rank-sum test of Wilcoxon, Mann and Whitney, on two samples that have been ranked together.
+
+import ./binomials { Binomials }
+import ./distribution { Block }
+import ./matchup { Matchup }
+import ./p_value { PValue, Ratio }
+import ./ranking
+import ./subsets { Span }
+import ./tails { Alternative, Total }
+import ./work { Budget }
+
+// `matchup` sets every value of the first sample against every value of the second. `statistic` is
+// Mann and Whitney's U, which is the first sample's wins and half its ties.
+pub data RankSum { p_value: PValue, matchup: Matchup, statistic: F64 }
+
+// The first `first_size` ranks are the first sample's, and the rest are the second's.
+pub fn of_ranks(
+  ranks: [Int],
+  first_size: Size,
+  alternative: Alternative,
+  work_limit: Size,
+) -> RankSum {
+  require 0 < first_size < ranks.size
+
+  pairs = matchup.between(ranks[..first_size], ranks[first_size..])
+  RankSum {
+    p_value: p_value.count_or_approximate(
+      work_limit,
+      (edit budget) => exact(ranks, first_size, alternative, edit budget),
+      () => approximate(ranks, first_size, alternative),
+    ),
+    matchup: pairs,
+    statistic: F64(pairs.wins) + F64(pairs.ties) / 2.0,
+  }
+}
+
+// Counts the ways to choose which of the ranks are the first sample's.
+pub fn exact(
+  ranks: [Int],
+  first_size: Size,
+  alternative: Alternative,
+  edit budget: Budget,
+) -> Ratio {
+  // Choosing either sample settles the other, and the smaller one has the smaller table.
+  is_first_chosen = 2 * first_size <= ranks.size
+  chosen = if is_first_chosen { ranks[..first_size] } else { ranks[first_size..] }
+  total = total_of(chosen, ranks.size)
+  milder = total.milder(if is_first_chosen { alternative } else { alternative.reversed() })
+
+  var binomials = Binomials()
+  all = binomials.choose(ranks.size, chosen.size, edit budget)
+
+  // Each value scores its rank and a bonus that's more than any rank total, so a subset's score
+  // says both how many values it has and what their ranks add up to.
+  bonus = total.highest + 1
+  blocks = ranking.ties_of(ranks).map(tie => Block { score: bonus + tie.rank, size: tie.size })
+  bonuses = bonus * chosen.size
+  scores = Span { lowest: bonuses + milder.lowest, highest: bonuses + milder.highest }
+
+  // Subsets that are smaller than the smaller sample are also fewer, so no count is above `all`.
+  count = subsets.count(blocks, scores, all.bit_length(), edit binomials, edit budget)
+  tails.ratio_without(count, all)
+}
+
+fn approximate(ranks: [Int], first_size: Size, alternative: Alternative) -> F64 {
+  pairs = F64(first_size) * F64(ranks.size - first_size)
+  variance = pairs * ranking.spread(ranks) / (F64(ranks.size) * F64(ranks.size - 1))
+  total_of(ranks[..first_size], ranks.size).normal_chance(alternative, variance)
+}
+
+fn total_of(sample: [Int], pool_size: Size) -> Total {
+  Total {
+    observed: sample.sum(),
+    mean: sample.size * (pool_size + 1),
+    highest: sample.size * 2 * pool_size,
+  }
+}

@@ -1,0 +1,101 @@
+import big { Nat }
+import ranktests { Alternative, RankSum }
+import ./model { Grade, approximates, counts }
+
+type Sample = List<Grade> where 1 <= it.size <= 6
+
+fn run(
+  first: [Int],
+  second: [Int],
+  alternative: Alternative = :two_sided,
+  work_limit: Size = ranktests.default_work_limit,
+) -> RankSum {
+  ranktests.rank_sum(first, second, (a, b) => a <= b, alternative, work_limit)
+}
+
+fn ints(sample: Sample) -> List<Int> { sample.map(grade => Int(grade)) }
+
+// Hollander and Wolfe's permeability data, for which the published answer is U = 35, p = 0.1272.
+const at_term = [80, 83, 189, 104, 145, 138, 191, 164, 73, 146]
+const earlier = [115, 88, 90, 74, 121]
+
+test "a textbook example" {
+  found = run(at_term, earlier, :greater)
+  expect counts(found.p_value) == "382/3003"
+  expect found.statistic == 35.0
+  expect found.matchup.win_rate() == 0.7
+}
+
+test "the counts are those of trying every arrangement" (first: Sample, second: Sample) {
+  for alternative in Alternative.all {
+    expect counts(run(ints(first), ints(second), alternative).p_value)
+      == model.rank_sum(ints(first), ints(second), alternative)
+  }
+}
+
+test "a lopsided distribution's smaller tail isn't doubled" {
+  expect counts(run([9], [1, 1, 1, 1], :greater).p_value) == "1/5"
+  expect counts(run([9], [1, 1, 1, 1]).p_value) == "1/5"
+}
+
+test "relabeling in the same order changes nothing" (first: Sample, second: Sample, limit: u16) {
+  names = ["", "awful", "bad", "fair", "good", "great"]
+  relabeled = ranktests.rank_sum(
+    first.map(grade => names[grade]),
+    second.map(grade => names[grade]),
+    (a, b) => a <= b,
+    work_limit: limit,
+  )
+
+  expect relabeled == run(ints(first), ints(second), work_limit: limit)
+}
+
+test "samples that don't overlap are 2 arrangements of a 24-digit number" {
+  found = run(List.filled_by(40, i => i), List.filled_by(40, i => 100 + i))
+  expect counts(found.p_value) == "2/107507208733336176461620"
+}
+
+fn passes_and_fails(passes: Size, failures: Size) -> List<Int> {
+  List.filled(passes, 1) + List.filled(failures, 0)
+}
+
+// The expected digits come from summing the hypergeometric terms in Python's integers.
+test "with two grades, it's Fisher's exact test" {
+  found = run(passes_and_fails(170, 130), passes_and_fails(130, 170), :greater)
+  :exact(ratio) = found.p_value else panic("it should be exact")
+  digits = ratio.extreme.mul(Nat.from_u64(10).pow(30)).div_rem(ratio.all)?.quotient
+  expect digits == Nat.parse_decimal("715314678768204655925204921")
+}
+
+// The expected values come from the textbook formula, in 30-digit arithmetic.
+test "past the work limit, it's the normal approximation" {
+  expect approximates(run(at_term, earlier, :less, 0).p_value, 0.900775348203994)
+  expect approximates(run(at_term, earlier, :greater, 0).p_value, 0.122311802563492)
+  expect approximates(run(earlier, at_term, :two_sided, 0).p_value, 0.244623605126983)
+  expect approximates(
+    run([4, 5, 5, 3, 5], [2, 3, 1, 3, 4], :two_sided, 0).p_value,
+    0.041258044757493,
+  )
+}
+
+test "if every value ties, p is 1" {
+  alternative = each(Alternative.all)
+  expect counts(run([3, 3], [3, 3, 3], alternative).p_value) == "10/10"
+  expect run([3, 3], [3, 3, 3], alternative, 0).p_value == :approximate(1.0)
+}
+
+unique type Runner { seconds: Int }
+
+test "values needn't be copied or have an order of their own" {
+  fast: List<Runner> = [Runner { seconds: 50 }, Runner { seconds: 52 }]
+  slow: List<Runner> = [Runner { seconds: 52 }, Runner { seconds: 61 }]
+  found = ranktests.rank_sum(fast, slow, (a, b) => a.seconds >= b.seconds)
+  expect "{found.matchup}" == "3 wins, 1 tie, 0 losses"
+}
+
+test "what can't be ranked is refused" {
+  expect run([], [1]) fails :empty_sample(0)
+  expect run([1], []) fails :empty_sample(1)
+  expect ranktests.rank_sum([1.0], [F64.nan()], (a, b) => a <= b) fails :not_an_order
+  expect ranktests.rank_sum([1], [2], (a, b) => a < b) fails :not_an_order
+}
