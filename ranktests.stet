@@ -10,6 +10,7 @@ import ./core/matchup
 import ./core/p_value
 import ./core/rank_sum as two_samples
 import ./core/ranking
+import ./core/signed_rank as paired
 import ./core/tails
 
 pub type Alternative = tails.Alternative
@@ -17,18 +18,20 @@ pub type Matchup = matchup.Matchup
 pub type PValue = p_value.PValue
 pub type Ratio = p_value.Ratio
 pub type RankSum = two_samples.RankSum
+pub type SignedRank = paired.SignedRank
 
 // How many steps a test may spend on an exact count, unless its caller says otherwise. A step is
 // about one operation on a 64-bit word, and these take about a second.
 pub const default_work_limit = 500_000_000
 
 // Why some data can't be tested. Positions count from 0.
-pub type Problem = empty_sample(Int) | not_an_order
+pub type Problem = empty_sample(Int) | not_a_number(Int) | not_an_order
 
 pub Problem is Shown {
   fn text(self) -> Text {
     match self {
       :empty_sample(position) => "the sample at position {position} is empty"
+      :not_a_number(position) => "the difference at position {position} is a NaN"
       :not_an_order =>
         "the values can't be put in order: compare with <= and not <, " + "and leave out any NaN"
     }
@@ -52,4 +55,26 @@ pub fn rank_sum<T>(
   for value in second { pool.push(value) }
   ranks = ranking.ranks(pool, (a, b) => at_most(a, b)) catch _ { fail :not_an_order }
   two_samples.of_ranks(ranks, first.size, alternative, work_limit)
+}
+
+// Tests whether paired differences, such as after minus before, tend to be above or below zero.
+// They may be integers, floats or Decimals. A zero counts as a tie, and isn't ranked.
+//
+// Careful: differences tie only if they're equal, and in floats 0.3 - 0.2 isn't 0.2 - 0.1. Subtract
+// integers or Decimals, or round the differences to the precision that they were measured to.
+pub fn signed_rank<N: Number>(
+  differences: [N],
+  alternative: Alternative = :two_sided,
+  work_limit: Size = default_work_limit,
+) -> SignedRank fails Problem {
+  if differences.is_empty() { fail :empty_sample(0) }
+  if differences.find_where(d => not (d <= d)) is some(at) { fail :not_a_number(at) }
+
+  gains = differences.filter(d => d > 0)
+  pool = gains + differences.filter(d => d < 0)
+  ranks = ranking.ranks(pool, (a, b) => paired.magnitude_at_most(a, b)) catch _ {
+    panic("magnitudes are in order, once there's no NaN")
+  }
+
+  paired.of_ranks(ranks, gains.size, differences.size - pool.size, alternative, work_limit)
 }

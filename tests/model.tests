@@ -53,3 +53,16 @@ pub fn rank_sum(first: List<Int>, second: List<Int>, alternative: Alternative) -
 
   count_extreme(totals, ranks[..first.size].sum(), alternative)
 }
+
+pub fn signed_rank(differences: List<Int>, alternative: Alternative) -> Text {
+  nonzero = differences.filter(d => d != 0)
+  magnitudes = nonzero.map(d => d.abs())
+  ranks = magnitudes.map(magnitude => rank(magnitude, magnitudes))
+  var observed = 0.0
+  for i, d in nonzero {
+    if d > 0 { observed += ranks[i] }
+  }
+
+  totals = List.filled_by(1 << ranks.size, positives => total_of_subset(ranks, positives))
+  count_extreme(totals, observed, alternative)
+}

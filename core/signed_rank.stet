@@ -1,0 +1,64 @@
+// Wilcoxon's signed-rank test, on differences that have been ranked by their magnitudes.
+
+import big { Nat }
+import ./binomials { Binomials }
+import ./distribution { Block }
+import ./matchup { Matchup }
+import ./p_value { PValue, Ratio }
+import ./ranking
+import ./subsets
+import ./tails { Alternative, Total }
+import ./work { Budget, allocation_steps }
+
+// In `matchup`, a positive difference is a win, a zero is a tie and a negative one is a loss.
+// `statistic` is the total of the positive differences' ranks.
+pub data SignedRank { p_value: PValue, matchup: Matchup, statistic: F64 }
+
+// Says whether |a| <= |b|. It negates neither, since the lowest Int has no opposite.
+pub fn magnitude_at_most<N: Number>(a: N, b: N) -> Bool {
+  if a < 0 {
+    if b < 0 { a >= b } else { not (a + b < 0) }
+  } else {
+    // Opposite infinities add up to a NaN, and the `not` makes them a tie.
+    if b < 0 { not (a + b > 0) } else { a <= b }
+  }
+}
+
+// The first `wins` ranks are those of the positive differences, and the rest are those of the
+// negative ones. The zeros have no ranks.
+pub fn of_ranks(
+  ranks: [Int],
+  wins: Size,
+  zeros: Size,
+  alternative: Alternative,
+  work_limit: Size,
+) -> SignedRank {
+  require wins <= ranks.size
+
+  highest = ranks.size * (ranks.size + 1)
+  total = Total { observed: ranks[..wins].sum(), mean: highest / 2, highest }
+  SignedRank {
+    p_value: p_value.count_or_approximate(
+      work_limit,
+      (edit budget) => exact(ranks, total, alternative, edit budget),
+      () => total.normal_chance(alternative, variance(ranks)),
+    ),
+    matchup: Matchup { wins, ties: zeros, losses: ranks.size - wins },
+    statistic: F64(total.observed) / 2.0,
+  }
+}
+
+// Counts the ways to give each rank a sign.
+fn exact(ranks: [Int], total: Total, alternative: Alternative, edit budget: Budget) -> Ratio {
+  budget.spend(allocation_steps + ranks.size / 64)
+  all = Nat.from_u64(1).shl(ranks.size)
+
+  var binomials = Binomials()
+  blocks = ranking.ties_of(ranks).map(tie => Block { score: tie.rank, size: tie.size })
+  milder = total.milder(alternative)
+  count = subsets.count(blocks, milder, all.bit_length(), edit binomials, edit budget)
+  tails.ratio_without(count, all)
+}
+
+// Each rank is in the total half of the time, whatever the others do.
+fn variance(ranks: [Int]) -> F64 { F64(ranks.sum(rank => i128(rank) * rank)) / 4.0 }
