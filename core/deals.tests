@@ -1,0 +1,55 @@
+import ./ranking
+import ./work { OverLimit }
+
+type Few = Int where 1 <= it <= 3
+type Sizes = List<Few> where 1 <= it.size <= 4
+
+// Ranks `size` values that tie in runs of `run`.
+fn ties_in_runs(size: Size, run: Int) -> List<Tie> {
+  ranking.ties_of(ranking.ranks(List.filled_by(size, i => i / run), (a, b) => a <= b))
+}
+
+// Returns the tally, and the steps that it took.
+fn metered(
+  sizes: [Int],
+  run: Int,
+  accepts: fn([Hand]) -> Bool,
+  limit: Size = 1 << 40,
+) -> (Tally, Int) {
+  var budget = Budget(limit)
+  tally = count(ties_in_runs(sizes.sum(), run), sizes, accepts, 1, edit budget)
+  (tally, limit - budget.left)
+}
+
+test "of the 90 ways to deal six ranks in pairs, 6 give each pair the same total" {
+  (tally, _) = metered([2, 2, 2], 1, hands => hands.all(hand => hand.total == 14))
+  expect "{tally.accepted}/{tally.all}" == "6/90"
+}
+
+test "every deal is counted once, and hands out every rank" (drawn: Sizes, run: Few) {
+  sizes = drawn.map(size => Int(size))
+  values = sizes.sum()
+  (tally, _) = metered(sizes, run, hands => hands.sum(hand => hand.total) == values * (values + 1))
+  expect tally.accepted == tally.all
+}
+
+test "every deal is counted once when counts take several words" {
+  (tally, _) = metered([4, 150, 150], each(150, 300), _ => true)
+  expect tally.accepted == tally.all and tally.all.limbs.size == 6
+}
+
+test "it gives up only if the work doesn't fit" (drawn: Sizes, run: Few) {
+  sizes = drawn.map(size => Int(size))
+  (tally, steps) = metered(sizes, run, _ => true)
+  expect metered(sizes, run, _ => true, steps).0 == tally
+  expect metered(sizes, run, _ => true, steps - 1) fails OverLimit { .. }
+}
+
+test "a hopeless count gives up long before its budget is spent" {
+  var budget = Budget(100_000_000)
+  expect count(ties_in_runs(1500, 1), [500, 500, 500], _ => true, 1, edit budget) fails OverLimit {
+    ..,
+  }
+
+  expect budget.left > 95_000_000
+}
