@@ -6,6 +6,7 @@
 
 pub module
 
+import ./core/kruskal_wallis as many_samples
 import ./core/matchup
 import ./core/p_value
 import ./core/rank_sum as two_samples
@@ -14,6 +15,7 @@ import ./core/signed_rank as paired
 import ./core/tails
 
 pub type Alternative = tails.Alternative
+pub type KruskalWallis = many_samples.KruskalWallis
 pub type Matchup = matchup.Matchup
 pub type PValue = p_value.PValue
 pub type Ratio = p_value.Ratio
@@ -25,11 +27,12 @@ pub type SignedRank = paired.SignedRank
 pub const default_work_limit = 500_000_000
 
 // Why some data can't be tested. Positions count from 0.
-pub type Problem = empty_sample(Int) | not_a_number(Int) | not_an_order
+pub type Problem = too_few_samples | empty_sample(Int) | not_a_number(Int) | not_an_order
 
 pub Problem is Shown {
   fn text(self) -> Text {
     match self {
+      :too_few_samples => "there must be at least two samples to compare"
       :empty_sample(position) => "the sample at position {position} is empty"
       :not_a_number(position) => "the difference at position {position} is a NaN"
       :not_an_order =>
@@ -77,4 +80,23 @@ pub fn signed_rank<N: Number>(
   }
 
   paired.of_ranks(ranks, gains.size, differences.size - pool.size, alternative, work_limit)
+}
+
+// Tests whether any of two or more independent samples tends to have higher values than the others.
+// `at_most(a, b)` says whether a ranks no higher than b, as `a <= b` does.
+pub fn kruskal_wallis<T>(
+  samples: [List<T>],
+  at_most: fn(T, T) -> Bool,
+  work_limit: Size = default_work_limit,
+) -> KruskalWallis fails Problem {
+  if samples.size < 2 { fail :too_few_samples }
+  if samples.find_where(sample => sample.is_empty()) is some(at) { fail :empty_sample(at) }
+
+  var pool = List<read T>()
+  for sample in samples {
+    for value in sample { pool.push(value) }
+  }
+
+  ranks = ranking.ranks(pool, (a, b) => at_most(a, b)) catch _ { fail :not_an_order }
+  many_samples.of_ranks(ranks, samples.map(sample => sample.size), work_limit)
 }

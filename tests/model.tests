@@ -66,3 +66,39 @@ pub fn signed_rank(differences: List<Int>, alternative: Alternative) -> Text {
   totals = List.filled_by(1 << ranks.size, positives => total_of_subset(ranks, positives))
   count_extreme(totals, observed, alternative)
 }
+
+// Lists the groups' rank totals for every way to put the ranks into groups with this much room.
+fn totals_of_every_deal(ranks: [F64], room: List<Int>) -> List<List<F64>> {
+  if ranks.is_empty() { return [List.filled(room.size, 0.0)] }
+
+  var found = List<List<F64>>()
+  for group in 0..room.size {
+    if room[group] == 0 { continue }
+    var room_left = room
+    room_left[group] -= 1
+    var deals = totals_of_every_deal(ranks[1..], room_left)
+    for edit totals in deals { totals[group] += ranks[0] }
+    found.append(deals)
+  }
+
+  found
+}
+
+// The correction for ties is left out, since it's the same for every deal.
+fn uncorrected_h(totals: [F64], sizes: [Int]) -> F64 {
+  n = F64(sizes.sum())
+  var sum = 0.0
+  for group, total in totals { sum += total * total / F64(sizes[group]) }
+  12.0 / (n * (n + 1.0)) * sum - 3.0 * (n + 1.0)
+}
+
+pub fn kruskal_wallis(samples: List<List<Int>>) -> Text {
+  pool = samples.flat_map(sample => sample)
+  sizes = samples.map(sample => sample.size)
+  observed = uncorrected_h(samples.map(sample => sample.sum(value => rank(value, pool))), sizes)
+  deals = totals_of_every_deal(pool.map(value => rank(value, pool)), sizes)
+
+  // In samples small enough to list, unequal statistics are much further apart than this.
+  extreme = deals.count(totals => uncorrected_h(totals, sizes) >= observed - 1e-9)
+  "{extreme}/{deals.size}"
+}

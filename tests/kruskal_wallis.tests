@@ -1,0 +1,81 @@
+import ranktests { KruskalWallis }
+import ./model { Grade, approximates, counts }
+
+type Sample = List<Grade> where 1 <= it.size <= 3
+type Pair = List<Grade> where 1 <= it.size <= 2
+
+fn run(samples: [List<Int>], work_limit: Size = ranktests.default_work_limit) -> KruskalWallis {
+  ranktests.kruskal_wallis(samples, (a, b) => a <= b, work_limit)
+}
+
+fn ints(sample: [Grade]) -> List<Int> { sample.map(grade => Int(grade)) }
+
+fn agrees_with_model(samples: List<List<Int>>) -> Bool {
+  counts(run(samples).p_value) == model.kruskal_wallis(samples)
+}
+
+// Hollander and Wolfe's data on clearing dust, for which the published H is 0.771. The counts come
+// from listing every deal in Python.
+const clearance: List<List<Int>> = [[29, 30, 25, 26, 32], [38, 27, 40, 24], [28, 34, 37, 22, 20]]
+
+test "a textbook example" {
+  found = run(clearance)
+  expect found.statistic.is_near(27.0 / 35.0, 1e-12)
+  expect found.mean_ranks == [7.2, 9.0, 6.6]
+  expect counts(found.p_value) == "179294/252252"
+}
+
+test "the counts are those of trying every deal" (a: Sample, b: Sample, c: Sample) {
+  expect agrees_with_model([ints(a), ints(b)])
+  expect agrees_with_model([ints(a), ints(b), ints(c)])
+}
+
+test "and so they are for four groups" (a: Pair, b: Pair, c: Pair, d: Pair) {
+  expect agrees_with_model([ints(a), ints(b), ints(c), ints(d)])
+}
+
+// The counts come from summing over every table of passes and failures in Python's integers.
+test "large groups with two grades are counted exactly" {
+  samples = [(10, 30), (20, 20), (18, 12)].map(
+    ((passes, failures)) => List.filled(passes, 1) + List.filled(failures, 0)
+  )
+  expect counts(run(samples).p_value)
+    == "711654962531136128942231739935518894909673665920/"
+      + "89943013358470304415015286032057492974367925585560"
+}
+
+test "relabeling in the same order changes nothing" (a: Sample, b: Sample, c: Sample, limit: u16) {
+  samples: List<List<Int>> = [ints(a), ints(b), ints(c)]
+  relabeled = samples.map(sample => sample.map(grade => (-F64(grade)).exp()))
+  expect ranktests.kruskal_wallis(relabeled, (x, y) => x >= y, limit) == run(samples, limit)
+}
+
+test "any two groups meet as they would alone" (a: Sample, b: Sample, c: Sample) {
+  samples: List<List<Int>> = [ints(a), ints(b), ints(c)]
+  found = run(samples, 0)
+  for i, first in samples {
+    for j, second in samples {
+      expect found.matchup(i, j) == ranktests.rank_sum(first, second, (x, y) => x <= y).matchup
+    }
+  }
+}
+
+// The expected values come from the textbook formula, in 30-digit arithmetic.
+test "past the work limit, it's the chi-squared approximation" {
+  expect approximates(run(clearance, 0).p_value, 0.679964773578894)
+  tied = run([[1, 2, 2, 3], [2, 3, 3, 4], [4, 4, 5], [3, 5, 5]], 0)
+  expect tied.statistic.is_near(8.535315627405697, 1e-12)
+  expect approximates(tied.p_value, 0.036151740900325)
+}
+
+test "if every value ties, p is 1" {
+  expect counts(run([[3], [3, 3], [3]]).p_value) == "12/12"
+  expect run([[3], [3, 3], [3]], 0).p_value == :approximate(1.0)
+}
+
+test "what can't be ranked is refused" {
+  expect run([]) fails :too_few_samples
+  expect run([[1, 2]]) fails :too_few_samples
+  expect run([[1], [2], []]) fails :empty_sample(2)
+  expect ranktests.kruskal_wallis([[1.0], [F64.nan()]], (a, b) => a <= b) fails :not_an_order
+}
