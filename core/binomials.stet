@@ -1,13 +1,14 @@
 // Counts the ways to choose among values that tie.
 
 import big { Nat }
-import ./work { Budget, allocation_steps }
+import ./work { Budget, allocation_steps, list_words }
 
 // Dividing a word takes several times as long as multiplying it.
 const division_steps = 8
 
 // The parts of Pascal's triangle that have been needed so far. A row holds at most its left half.
-pub type Binomials { rows: Map<Int, List<Nat>> = Map() }
+// `held` is about how many words they take.
+pub type Binomials { rows: Map<Int, List<Nat>> = Map(), held: i128 = 0 }
 
 pub fn Binomials.new() -> Binomials { Binomials {} }
 
@@ -22,6 +23,8 @@ pub fn Binomials.choose(edit self, n: Size, k: Size, edit budget: Budget) -> Nat
   words = min(n, column * n.bit_width()) / 64 + 1
   missing = max(column + 1 - row.size, 0)
   budget.spend(i128(missing) * (4 * allocation_steps + division_steps * words) + words)
+  @held += i128(missing) * (list_words + words)
+  budget.hold(@held)
 
   for next in row.size..=column {
     product = row[next - 1].mul(Nat.from_u64(u64(n - next + 1)))

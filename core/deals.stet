@@ -5,7 +5,7 @@ import big { Nat }
 import ./binomials { Binomials }
 import ./ranking { Tie }
 import ./words
-import ./work { Budget, allocation_steps }
+import ./work { Budget, allocation_steps, list_words }
 
 // What it costs to find a state in a large table, and to build, sort and hash each of its hands.
 const lookup_steps = 60
@@ -101,6 +101,7 @@ fn splits(
       left = values - start.sum()
       for share in max(left - later_room, 0)..=min(left, size) {
         budget.spend(4 * allocation_steps + 2 * start.size)
+        budget.hold(i128(longer.size) * (list_words + sizes.size))
         longer.push(start + [share])
       }
     }
@@ -124,6 +125,7 @@ fn Table.after(self, tie: Tie, splits: [Split], edit budget: Budget) -> Table {
       for i, hand in hands { dealt.push(hand.taking(split.shares[i], tie.rank)) }
       dealt.sort()
       next.add(dealt, @count(start), split.ways.limbs)
+      budget.hold(i128(next.states.size) * (2 * list_words + 3 * hands.size + @width))
     }
   }
 

@@ -51,5 +51,5 @@ test "a hopeless count gives up long before its budget is spent" {
     ..,
   }
 
-  expect budget.left > 95_000_000
+  expect budget.left > 90_000_000
 }

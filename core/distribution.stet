@@ -103,6 +103,7 @@ fn Distribution.scaled(
   size = @size_up_to(highest)
   each_steps = entry_steps + width + @width * factor.limbs.size
   budget.spend(2 * allocation_steps + i128(size) * each_steps)
+  budget.hold(i128(size) * (1 + width))
 
   var counts = List<u64>.filled(size * width, 0)
   for i in 0..size {
@@ -123,6 +124,7 @@ fn Distribution.merged(
 ) -> Distribution {
   others = other.size_up_to(highest - shift)
   budget.spend(2 * allocation_steps + i128(@size() + others) * (entry_steps + width))
+  budget.hold(i128(@size() + others) * (1 + width))
 
   var totals = List<Int>(), counts = List<u64>(), i = 0, j = 0
   totals.reserve(@size() + others)

@@ -84,6 +84,7 @@ fn exact(observed: [Hand], ranks: [Int], edit budget: Budget) -> Ratio {
     edit budget,
   )
 
+  // allow(slow-guard): it compares two counts, once for each test.
   Ratio { extreme: tally.accepted, all: tally.all }
 }
 

@@ -4,10 +4,17 @@
 // What it costs to allocate a small list or a big.Nat, and later to free it.
 pub const allocation_steps = 16
 
+// The memory that a list or a big.Nat takes, apart from its items.
+pub const list_words = 5
+
+// What it costs to hold one more word of memory than ever before in this count. It's set high, so
+// that the work limit bounds memory as well as time.
+const fresh_word_steps = 40
+
 // The field is private, so that only a Budget can say that the limit was passed.
 pub type OverLimit { missing: i128 }
 
-pub type Budget { pub readonly left: Size }
+pub type Budget { pub readonly left: Size, most_held: i128 = 0 }
 
 pub fn Budget.new(limit: Size) -> Budget { Budget { left: limit } }
 
@@ -17,6 +24,13 @@ pub fn Budget.spend(edit self, steps: i128) fails OverLimit {
 
   @foresee(steps)
   @left -= Int(steps)
+}
+
+// Pays for the memory of a table of this many words, as far as it's larger than any before it.
+pub fn Budget.hold(edit self, words: i128) fails OverLimit {
+  if words <= @most_held { return }
+  @spend((words - @most_held) * fresh_word_steps)
+  @most_held = words
 }
 
 // Gives up early on a count that's certain to spend at least this much more. `steps` must never be

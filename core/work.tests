@@ -6,3 +6,10 @@ test "a budget can be spent to its last step, and no further" {
   budget.spend(6)
   expect budget.spend(1) fails OverLimit { .. }
 }
+
+test "memory is paid for once, at its peak" {
+  var budget = Budget(10 * fresh_word_steps)
+  for words in [4, 10, 3, 10] { budget.hold(words) }
+  expect budget.left == 0
+  expect budget.hold(11) fails OverLimit { .. }
+}
