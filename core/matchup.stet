@@ -1,21 +1,42 @@
 // How often one group beats another.
 
+import ./lemmas
+
 // The pairs in which the first side had the higher value, the same value and the lower value.
 pub data Matchup { wins: Int, ties: Int, losses: Int } where wins >= 0 and ties >= 0 and losses >= 0
 
 // Sets each rank of `first` against each rank of `second`.
 pub fn between(first: [Int], second: [Int]) -> Matchup {
+  claim result.wins == first.sum(a => second.count(b => b < a))
+  claim result.ties == first.sum(a => second.count(b => b == a))
+  claim result.losses == first.sum(a => second.count(b => b > a))
+  claim result.wins + result.ties + result.losses == first.size * second.size
+
   opponents = second.sorted()
   var wins = 0, ties = 0, losses = 0
-  for rank in first {
+  for done, rank in first {
+    invariant wins == first[..done].sum(a => second.count(b => b < a))
+    invariant ties == first[..done].sum(a => second.count(b => b == a))
+    invariant losses == first[..done].sum(a => second.count(b => b > a))
+
     below = opponents.partition_point(other => other < rank)
     not_above = opponents.partition_point(other => other <= rank)
+    proof lemmas.count_of_prefix(opponents, below, b => b < rank)
+    proof lemmas.count_of_prefix(opponents, not_above, b => b <= rank)
+    prove below == second.count(b => b < rank)
+    prove not_above == second.count(b => b <= rank)
+    proof trichotomy(second, rank)
     wins += below
     ties += not_above - below
     losses += opponents.size - not_above
   }
 
   Matchup { wins, ties, losses }
+}
+
+proof fn trichotomy(xs: [Int], a: Int) {
+  claim xs.count(b => b <= a) == xs.count(b => b < a) + xs.count(b => b == a)
+  claim xs.size == xs.count(b => b <= a) + xs.count(b => b > a)
 }
 
 pub fn Matchup.pairs(self) -> Int { @wins + @ties + @losses }

@@ -18,9 +18,26 @@ pub table Alternative.reversed(self) -> Alternative {
 pub data Total { observed: Int, mean: Int, highest: Int }
   where 0 <= observed <= highest and 0 <= mean <= highest
 
+spec fn Total.is_as_extreme(self, total: Int, alternative: Alternative) -> Bool {
+  match alternative {
+    :less => total <= @observed
+    :greater => total >= @observed
+    :two_sided => (total - @mean).abs() >= (@observed - @mean).abs()
+  }
+}
+
 // Returns the totals that are less extreme than the observed one. Unlike the extreme ones, they're
 // always a single span.
 pub fn Total.milder(self, alternative: Alternative) -> Span {
+  claim every total in 0..=@highest {
+    (result.lowest <= total <= result.highest) == not @is_as_extreme(total, alternative)
+  }
+
+  claim result.lowest >= 0 and result.highest <= @highest
+
+  // What was observed always counts against itself, or a p-value would overstate the evidence.
+  claim not (result.lowest <= @observed <= result.highest)
+
   match alternative {
     :less => Span { lowest: @observed + 1, highest: @highest }
     :greater => Span { lowest: 0, highest: @observed - 1 }

@@ -21,6 +21,8 @@ pub fn Budget.new(limit: Size) -> Budget { Budget { left: limit } }
 // Pays for work that's about to be done.
 pub fn Budget.spend(edit self, steps: i128) fails OverLimit {
   require steps >= 0
+  claim fails == (steps > old @left)
+  claim if succeeds { @left == old @left - steps }
 
   @foresee(steps)
   @left -= Int(steps)
@@ -36,5 +38,7 @@ pub fn Budget.hold(edit self, words: i128) fails OverLimit {
 // Gives up early on a count that's certain to spend at least this much more. `steps` must never be
 // an overestimate, or a count that fits the limit would be approximated.
 pub fn Budget.foresee(self, steps: i128) fails OverLimit {
+  claim fails == (steps > @left)
+
   if steps > @left { fail OverLimit { missing: steps - @left } }
 }
