@@ -4,35 +4,172 @@
 // A shared rank can end in a half, so every rank in this package is doubled to keep it whole: the
 // ranks 1, 2.5, 2.5 and 4 are written 2, 5, 5 and 8.
 
+import ./lemmas
+
 // The comparison said that a value isn't at most itself, or contradicted its other answers.
 pub data NotAnOrder {}
 
 // All the values that share one rank. A value that ties with no other is a Tie of size 1.
 pub data Tie { rank: Int, size: Size }
 
+// A value, and where it stood before sorting.
+type Entry<T> { value: read T, origin: Int }
+
 // Returns the doubled rank of each value, in the order that the values were given.
 pub fn ranks<T>(values: [T], at_most: fn(T, T) -> Bool) -> List<Int> fails NotAnOrder {
+  claim if succeeds { result.size == values.size }
+  claim if is_order(values, at_most) {
+    succeeds and every i, value in values { result[i] == doubled_rank(values, value, at_most) }
+  }
+
   // This finds every NaN, which a strict comparison couldn't tell from a tie.
   if values.any(value => not at_most(value, value)) { fail NotAnOrder {} }
 
-  var order: List<Int> = List.filled_by(values.size, i => i)
-  order.sort_with((i, j) => not at_most(values[j], values[i]))
+  var entries = List<Entry<T>>()
+  for origin, value in values { entries.push(Entry { value, origin }) }
+  spec unsorted = entries
+  prove unsorted.size == values.size
+  prove every i, entry in unsorted { entry.origin == i and identical(entry.value, values[i]) }
+  entries.sort_with((a, b) => not at_most(b.value, a.value))
+  sorted_ranks = ranks_of_sorted(entries, (a, b) => at_most(a.value, b.value))
 
-  var found = List.filled(values.size, 0), start = 0
-  for end in 1..=order.size {
-    last = order[end - 1]
-    if end < order.size {
-      if not at_most(values[last], values[order[end]]) { fail NotAnOrder {} }
-      if at_most(values[order[end]], values[last]) { continue }
+  var found = List.filled(values.size, 0)
+  for place, entry in entries {
+    invariant found.size == values.size
+    invariant every done in 0..place { found[entries[done].origin] == sorted_ranks[done] }
+
+    found[entry.origin] = sorted_ranks[place]
+  }
+
+  prove if is_order(values, at_most) {
+    every entry in entries {
+      found[entry.origin] == doubled_rank(values, entry.value, at_most)
     }
+  } by {
+    prove every place, entry in entries {
+      sorted_ranks[place] == doubled_rank(values, entry.value, at_most)
+    } by {
+      sorting_keeps_rank(entries, unsorted, values, entry, at_most)
+    }
+  }
 
-    // Values that are only close to their neighbors, as under a tolerance, aren't a tie.
-    if not at_most(values[last], values[order[start]]) { fail NotAnOrder {} }
-    for at in start..end { found[order[at]] = start + end + 1 }
-    start = end
+  prove if is_order(values, at_most) {
+    every entry in unsorted {
+      found[entry.origin] == doubled_rank(values, entry.value, at_most)
+    }
+  }
+
+  prove if is_order(values, at_most) {
+    every i, value in values { found[i] == doubled_rank(values, value, at_most) }
+  } by {
+    prove every i, value in values { found[i] == doubled_rank(values, value, at_most) } by {
+      prove unsorted[i].origin == i
+    }
   }
 
   found
+}
+
+// Gives each run of ties the sum of its first and last places.
+fn ranks_of_sorted<T>(values: [T], at_most: fn(T, T) -> Bool) -> List<Int> fails NotAnOrder {
+  spec is_valid = is_order(values, at_most) and is_rising(values, at_most)
+  claim if succeeds { result.size == values.size }
+  claim if is_valid {
+    succeeds and every i, value in values { result[i] == doubled_rank(values, value, at_most) }
+  }
+
+  var found = List<Int>()
+  for place, last in values {
+    invariant found.size <= place and (place < values.size or found.size == place)
+    invariant if is_valid and place < values.size { at_most(values[place], values[found.size]) }
+    invariant if is_valid and place < values.size {
+      every i in 0..found.size { not at_most(values[found.size], values[i]) }
+    }
+
+    invariant if is_valid {
+      every i in 0..found.size { found[i] == doubled_rank(values, values[i], at_most) }
+    }
+
+    start = found.size
+    end = place + 1
+    if end < values.size {
+      if not at_most(last, values[end]) { fail NotAnOrder {} }
+      if at_most(values[end], last) { continue }
+    }
+
+    // Values that are only close to their neighbors, as under a tolerance, aren't a tie.
+    if not at_most(last, values[start]) { fail NotAnOrder {} }
+    prove every i in start..end {
+      if is_valid { doubled_rank(values, values[i], at_most) == start + 1 + end }
+    } by {
+      if is_valid { rank_in_run(values, values[i], start, end, at_most) }
+    }
+
+    found.grow_to(end, start + 1 + end)
+  }
+
+  found
+}
+
+// A value could take any place from just after the lower values to the last of its equals. Its
+// doubled rank is the first of those places plus the last.
+pub spec fn doubled_rank<T: Exact>(values: [T], value: T, at_most: fn(T, T) -> Bool) -> Int {
+  (values.count(other => not at_most(value, other)) + 1)
+    + values.count(other => at_most(other, value))
+}
+
+pub spec fn is_order<T: Exact>(values: [T], at_most: fn(T, T) -> Bool) -> Bool {
+  (every a in values {
+    every b in values { at_most(a, b) or at_most(b, a) }
+  })
+    and every a in values {
+      every b in values {
+        every c in values {
+          if at_most(a, b) and at_most(b, c) { at_most(a, c) }
+        }
+      }
+    }
+}
+
+spec fn is_rising<T: Exact>(values: [T], at_most: fn(T, T) -> Bool) -> Bool {
+  every i in 0..values.size {
+    every j in i..values.size { at_most(values[i], values[j]) }
+  }
+}
+
+proof fn rank_in_run<T: Exact>(
+  values: [T],
+  value: T,
+  start: Int,
+  end: Int,
+  at_most: fn(T, T) -> Bool,
+) {
+  require 0 <= start <= end <= values.size
+  require every i, other in values { at_most(value, other) == (i >= start) }
+  require every i, other in values { at_most(other, value) == (i < end) }
+  claim doubled_rank(values, value, at_most) == start + 1 + end
+
+  lemmas.count_of_prefix(values, start, other => not at_most(value, other))
+  lemmas.count_of_prefix(values, end, other => at_most(other, value))
+}
+
+proof fn sorting_keeps_rank<T>(
+  sorted: [Entry<T>],
+  unsorted: [Entry<T>],
+  values: [T],
+  entry: Entry<T>,
+  at_most: fn(T, T) -> Bool,
+) {
+  require is_permutation(sorted, unsorted), unsorted.size == values.size
+  require every i, each_entry in unsorted { identical(each_entry.value, values[i]) }
+  claim doubled_rank(sorted, entry, (a, b) => at_most(a.value, b.value))
+    == doubled_rank(values, entry.value, at_most)
+
+  prove identical(unsorted.map(other => other.value), values)
+  prove unsorted.count(other => at_most(other.value, entry.value))
+    == values.count(other => at_most(other, entry.value))
+  prove unsorted.count(other => not at_most(entry.value, other.value))
+    == values.count(other => not at_most(entry.value, other))
 }
 
 // Gathers equal ranks, from the lowest up.
