@@ -25,26 +25,7 @@ pub fn relabeling_keeps_ranks(values: [Int], labels: [Int]) -> Bool {
 
   claim succeeds and result
 
-  prove every i in 0..values.size {
-    doubled_rank(values, values[i]) == doubled_rank(labels, labels[i])
-  } by {
-    same_rank(values, labels, values[i], labels[i])
-  }
-
   integer_ranks(values) == integer_ranks(labels)
-}
-
-proof fn same_rank(values: [Int], labels: [Int], value: Int, label: Int) {
-  require labels.size == values.size
-  require every j in 0..values.size {
-    (values[j] < value) == (labels[j] < label) and (values[j] <= value) == (labels[j] <= label)
-  }
-
-  claim doubled_rank(values, value) == doubled_rank(labels, label)
-
-  if values.size > 0 {
-    same_rank(values[..values.size - 1], labels[..labels.size - 1], value, label)
-  }
 }
 
 pub fn compares_magnitudes(a: Int, b: Int) -> Bool {

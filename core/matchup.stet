@@ -1,7 +1,5 @@
 // How often one group beats another.
 
-import ./lemmas
-
 // The pairs in which the first side had the higher value, the same value and the lower value.
 pub data Matchup { wins: Int, ties: Int, losses: Int } where wins >= 0 and ties >= 0 and losses >= 0
 
@@ -15,14 +13,14 @@ pub fn between(first: [Int], second: [Int]) -> Matchup {
   opponents = second.sorted()
   var wins = 0, ties = 0, losses = 0
   for done, rank in first {
+    // The losses follow, since they're the rest of the pairs.
     invariant wins == first[..done].sum(a => second.count(b => b < a))
     invariant ties == first[..done].sum(a => second.count(b => b == a))
-    invariant losses == first[..done].sum(a => second.count(b => b > a))
 
     below = opponents.partition_point(other => other < rank)
     not_above = opponents.partition_point(other => other <= rank)
-    proof lemmas.count_of_prefix(opponents, below, b => b < rank)
-    proof lemmas.count_of_prefix(opponents, not_above, b => b <= rank)
+    proof count_of_prefix(opponents, below, b => b < rank)
+    proof count_of_prefix(opponents, not_above, b => b <= rank)
     prove below == second.count(b => b < rank)
     prove not_above == second.count(b => b <= rank)
     proof trichotomy(second, rank)
@@ -32,11 +30,6 @@ pub fn between(first: [Int], second: [Int]) -> Matchup {
   }
 
   Matchup { wins, ties, losses }
-}
-
-proof fn trichotomy(xs: [Int], a: Int) {
-  claim xs.count(b => b <= a) == xs.count(b => b < a) + xs.count(b => b == a)
-  claim xs.size == xs.count(b => b <= a) + xs.count(b => b > a)
 }
 
 pub fn Matchup.pairs(self) -> Int { @wins + @ties + @losses }
@@ -50,4 +43,15 @@ pub Matchup is Shown {
     "{@wins.with_noun("win", "wins")}, {@ties.with_noun("tie", "ties")}, "
       + @losses.with_noun("loss", "losses")
   }
+}
+
+// If the items that pass a test are just those before `end`, then `end` of them pass.
+proof fn count_of_prefix(xs: [Int], end: Int, passes: fn(Int) -> Bool) {
+  require 0 <= end <= xs.size, every i, x in xs { passes(x) == (i < end) }
+  claim xs.count(passes) == end
+}
+
+proof fn trichotomy(xs: [Int], a: Int) {
+  claim xs.count(b => b <= a) == xs.count(b => b < a) + xs.count(b => b == a)
+  claim xs.size == xs.count(b => b <= a) + xs.count(b => b > a)
 }

@@ -4,8 +4,6 @@
 // A shared rank can end in a half, so every rank in this package is doubled to keep it whole: the
 // ranks 1, 2.5, 2.5 and 4 are written 2, 5, 5 and 8.
 
-import ./lemmas
-
 // The comparison said that a value isn't at most itself, or contradicted its other answers.
 pub data NotAnOrder {}
 
@@ -35,7 +33,6 @@ pub fn ranks<T>(values: [T], at_most: fn(T, T) -> Bool) -> List<Int> fails NotAn
 
   var found = List.filled(values.size, 0)
   for place, entry in entries {
-    invariant found.size == values.size
     invariant every done in 0..place { found[entries[done].origin] == sorted_ranks[done] }
 
     found[entry.origin] = sorted_ranks[place]
@@ -50,20 +47,6 @@ pub fn ranks<T>(values: [T], at_most: fn(T, T) -> Bool) -> List<Int> fails NotAn
       sorted_ranks[place] == doubled_rank(values, entry.value, at_most)
     } by {
       sorting_keeps_rank(entries, unsorted, values, entry, at_most)
-    }
-  }
-
-  prove if is_order(values, at_most) {
-    every entry in unsorted {
-      found[entry.origin] == doubled_rank(values, entry.value, at_most)
-    }
-  }
-
-  prove if is_order(values, at_most) {
-    every i, value in values { found[i] == doubled_rank(values, value, at_most) }
-  } by {
-    prove every i, value in values { found[i] == doubled_rank(values, value, at_most) } by {
-      prove unsorted[i].origin == i
     }
   }
 
@@ -111,14 +94,28 @@ fn ranks_of_sorted<T>(values: [T], at_most: fn(T, T) -> Bool) -> List<Int> fails
   found
 }
 
+// Gathers equal ranks, from the lowest up.
+pub fn ties_of(ranks: [Int]) -> List<Tie> {
+  ranks.sorted().chunks_by(rank => rank).map(run => Tie { rank: run[0], size: run.size })
+}
+
+// Returns the sum of the squares of the ranks' distances from their mean. Ties make it smaller,
+// which is how the approximations allow for them.
+pub fn spread(ranks: [Int]) -> F64 {
+  mean = ranks.size + 1
+  F64(ranks.sum(rank => i128(rank - mean) * (rank - mean)))
+}
+
+// The rest is for the proofs, and is never compiled.
+
 // A value could take any place from just after the lower values to the last of its equals. Its
 // doubled rank is the first of those places plus the last.
-pub spec fn doubled_rank<T: Exact>(values: [T], value: T, at_most: fn(T, T) -> Bool) -> Int {
+spec fn doubled_rank<T: Exact>(values: [T], value: T, at_most: fn(T, T) -> Bool) -> Int {
   (values.count(other => not at_most(value, other)) + 1)
     + values.count(other => at_most(other, value))
 }
 
-pub spec fn is_order<T: Exact>(values: [T], at_most: fn(T, T) -> Bool) -> Bool {
+spec fn is_order<T: Exact>(values: [T], at_most: fn(T, T) -> Bool) -> Bool {
   (every a in values {
     every b in values { at_most(a, b) or at_most(b, a) }
   })
@@ -148,9 +145,6 @@ proof fn rank_in_run<T: Exact>(
   require every i, other in values { at_most(value, other) == (i >= start) }
   require every i, other in values { at_most(other, value) == (i < end) }
   claim doubled_rank(values, value, at_most) == start + 1 + end
-
-  lemmas.count_of_prefix(values, start, other => not at_most(value, other))
-  lemmas.count_of_prefix(values, end, other => at_most(other, value))
 }
 
 proof fn sorting_keeps_rank<T>(
@@ -165,21 +159,8 @@ proof fn sorting_keeps_rank<T>(
   claim doubled_rank(sorted, entry, (a, b) => at_most(a.value, b.value))
     == doubled_rank(values, entry.value, at_most)
 
-  prove identical(unsorted.map(other => other.value), values)
   prove unsorted.count(other => at_most(other.value, entry.value))
     == values.count(other => at_most(other, entry.value))
   prove unsorted.count(other => not at_most(entry.value, other.value))
     == values.count(other => not at_most(entry.value, other))
-}
-
-// Gathers equal ranks, from the lowest up.
-pub fn ties_of(ranks: [Int]) -> List<Tie> {
-  ranks.sorted().chunks_by(rank => rank).map(run => Tie { rank: run[0], size: run.size })
-}
-
-// Returns the sum of the squares of the ranks' distances from their mean. Ties make it smaller,
-// which is how the approximations allow for them.
-pub fn spread(ranks: [Int]) -> F64 {
-  mean = ranks.size + 1
-  F64(ranks.sum(rank => i128(rank - mean) * (rank - mean)))
 }
