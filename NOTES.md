@@ -17,3 +17,16 @@
 4. I get an approximation only if counting would pass the work limit, and it always says so.
 5. Wins, ties and losses count each pair once, for the right side.
 6. Data that can't be ranked, such as a NaN or an empty sample, is refused and not given a p-value.
+
+## Other rules
+- If every value ties, or every difference is zero, the p-value is 1 and H is 0.
+- An exact ratio isn't reduced: its second count is always the number of all arrangements.
+- On two samples, an exact Kruskal-Wallis p-value is the two-sided rank-sum one. Their approximations
+  differ a little, since only the rank-sum's has a continuity correction.
+- A p-value prints with three significant digits, or as "<1e-300". One too small for a float has a
+  `value()` of 0, though an exact one's ratio is still right.
+- Infinite differences are accepted, and rank above all others.
+- A comparison is checked on each value with itself and along the sorted order, but not on every
+  pair, so one that isn't transitive can go unnoticed.
+- Asking a Kruskal-Wallis result for the matchup of a group that it doesn't have panics, as a bad
+  index does.

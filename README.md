@@ -1,2 +1,78 @@
 # ranktests
-Exact rank-sum, signed-rank and Kruskal-Wallis tests for Stet. SPEC.md says what it's to do.
+Rank-sum, signed-rank and Kruskal-Wallis tests for Stet, for ratings, grades, timings and anything
+else that can be put in order. A p-value is counted exactly, with the ties just as they fell. Only
+past a work limit is it approximated, and then it says so.
+
+Add it to your project with `stet add PATH/TO/THIS/FOLDER stats/ranktests`.
+
+```stet
+import stats/ranktests
+
+fn main() {
+  found = ranktests.rank_sum([4, 5, 5, 3, 5], [2, 3, 1, 3, 4], (a, b) => a <= b)
+  Console.print("p = {found.p_value}")  // p = 0.0556 (exact)
+  Console.print("{found.matchup}")  // 21 wins, 3 ties, 1 loss
+
+  match found.p_value {
+    :exact(ratio) => Console.print("{ratio.extreme} of {ratio.all}")  // 14 of 252
+    :approximate(chance) => Console.print("about {chance}")
+  }
+}
+```
+
+demo/main.stet uses all three tests. Run it with `stet run demo/main.stet`.
+
+## The tests
+| Call | For | `statistic` |
+|-|-|-|
+| `rank_sum(first, second, at_most)` | two independent samples | Mann and Whitney's U for `first` |
+| `signed_rank(differences)` | paired data, as integers, floats or Decimals | the positive differences' rank total |
+| `kruskal_wallis(samples, at_most)` | two or more independent samples | H, corrected for ties |
+
+- **Compare with `<=`, not `<`.** `at_most(a, b)` says whether a ranks no higher than b. That lets
+  the package tell a NaN from a tie.
+- **`p_value`** is `:exact(ratio)`, two whole numbers of any size, or `:approximate(chance)`.
+  `value()` gives either as a float, and printing it includes the label.
+- **`matchup`** has the `wins`, `ties` and `losses` of the first sample over all pairs of values.
+  Its `win_rate()` counts a tie as half a win. For paired data they're the positive, zero and
+  negative differences. A Kruskal-Wallis result has `matchup(i, j)` for any two samples, and
+  `mean_ranks`.
+- **Tests are two-sided,** and count the rank totals at least as far from the mean as yours. Pass
+  `:less` or `:greater` to the first two if only one direction matters.
+- **A zero difference isn't ranked.** Differences tie only when they're equal, and in floats
+  0.3 - 0.2 isn't 0.2 - 0.1, so subtract integers or Decimals where you can.
+- **A call fails with a `Problem`** for an empty sample, fewer than two samples, a NaN, or a
+  comparison that's seen to contradict itself.
+
+## The work limit
+Each call takes a `work_limit`, in steps of about one operation on a 64-bit word. Memory is charged
+as steps too. It reads no clock, so the same data gets the same answer on any machine. The default
+of 500,000,000 took under a second and 250 MB on all that we tried, apart from sorting the data.
+Here is about how far it reaches:
+
+| Test | Without ties | With ties |
+|-|-|-|
+| Rank-sum | 130 against 130 | 100 against 100 on 100 levels, or 250 against 250 on five |
+| Signed-rank | 650 pairs | 2,000 pairs on nine levels |
+| Kruskal-Wallis | three groups of 10, or four of 5 | three groups of 15 on five levels, or of 50 on three |
+
+Past the limit, the first two tests use the normal approximation with a continuity correction of
+half a rank, and Kruskal-Wallis uses chi-squared. All three allow for ties. They're rough far out in
+the tail, for a tiny group, and when nearly every value ties, so raise the limit there. A
+`work_limit` of 0 always approximates.
+
+## What's proved, and what's tested
+Proved:
+- Ints compared by `<=` are never refused as out of order, and each gets the average of the
+  places that it and its ties cover. Relabeling them in the same order leaves every rank unchanged.
+- Given two samples' ranks, the wins, ties and losses count each pair once, for the right side.
+- Given a rank-sum or signed-rank total and its mean, the totals that are treated as extreme are
+  just those at least as extreme, and always include the observed one.
+- Differences that are Ints are compared by their true magnitudes, with no overflow.
+- The meter refuses a piece of work only if it costs more steps than are left.
+
+Checked on every call: an exact p-value is above 0 and at most 1, and no count overflows its words.
+
+Only tested: the counting itself, against trying every arrangement of small samples, and against
+separate programs at the sizes in the table. So are the approximations, the statistics, the refusals,
+that a whole result survives relabeling, and that a count gives up only when its work doesn't fit.
