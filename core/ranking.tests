@@ -29,5 +29,5 @@ test "a tolerance that chains unequal values together is refused" {
 }
 
 test "a partial order is refused" {
-  expect ranks([2, 3], (a, b) => b % a == 0) fails NotAnOrder {}
+  expect ranks([0b01, 0b10], (a, b) => (a & b) == a) fails NotAnOrder {}
 }
