@@ -34,6 +34,21 @@ test "and so they are for four groups" (a: Pair, b: Pair, c: Pair, d: Pair) {
   expect agrees_with_model([ints(a), ints(b), ints(c), ints(d)])
 }
 
+test "H and the mean ranks are the textbook's, under any limit" (
+  a: Sample,
+  b: Sample,
+  c: Sample,
+  limit: u16,
+) {
+  all: List<List<Int>> = [ints(a), ints(b), ints(c)]
+  for groups in 2..=3 {
+    samples = copy all[..groups]
+    found = run(samples, limit)
+    expect (found.statistic - model.h(samples)).abs() <= 1e-12
+    expect found.mean_ranks == model.mean_ranks(samples)
+  }
+}
+
 // The counts come from summing over every table of passes and failures in Python's integers.
 test "large groups with two grades are counted exactly" {
   samples = [(10, 30), (20, 20), (18, 12)].map(
@@ -68,7 +83,8 @@ test "past the work limit, it's the chi-squared approximation" {
   expect approximates(tied.p_value, 0.036151740900325)
 }
 
-test "if every value ties, p is 1" {
+test "if every value ties, p is 1 and H is 0" {
+  expect run([[3], [3, 3], [3]]).statistic == 0.0
   expect counts(run([[3], [3, 3], [3]]).p_value) == "12/12"
   expect run([[3], [3, 3], [3]], 0).p_value == :approximate(1.0)
 }

@@ -102,3 +102,61 @@ pub fn kruskal_wallis(samples: List<List<Int>>) -> Text {
   extreme = deals.count(totals => uncorrected_h(totals, sizes) >= observed - 1e-9)
   "{extreme}/{deals.size}"
 }
+
+// U is how far the first sample's rank total is above the lowest that it could be.
+pub fn u(first: List<Int>, second: List<Int>) -> F64 {
+  pool = first + second
+  first.sum(value => rank(value, pool)) - F64(first.size * (first.size + 1)) / 2.0
+}
+
+pub fn positive_rank_total(differences: List<Int>) -> F64 {
+  magnitudes = differences.filter(d => d != 0).map(d => d.abs())
+  differences.filter(d => d > 0).sum(d => rank(d, magnitudes))
+}
+
+pub fn mean_ranks(samples: List<List<Int>>) -> List<F64> {
+  pool = samples.flat_map(sample => sample)
+  samples.map(sample => sample.sum(value => rank(value, pool)) / F64(sample.size))
+}
+
+// The sum of t^3 - t over the ties, where t is a tie's size.
+fn tie_term(pool: [Int]) -> F64 {
+  F64(Set.of(pool).keys().map(value => pool.count(other => other == value)).sum(t => t * t * t - t))
+}
+
+pub fn h(samples: List<List<Int>>) -> F64 {
+  pool = samples.flat_map(sample => sample)
+  if pool.all(value => value == pool[0]) { return 0.0 }
+
+  n = F64(pool.size)
+  totals = samples.map(sample => sample.sum(value => rank(value, pool)))
+  uncorrected_h(totals, samples.map(sample => sample.size))
+    / (1.0 - tie_term(pool) / (n * n * n - n))
+}
+
+// The normal curve's tail, from half a rank short of a statistic that's `excess` above its mean.
+fn normal_tail(excess: F64, variance: F64, alternative: Alternative) -> F64 {
+  if variance == 0.0 { return 1.0 }
+
+  lower = (-(excess + 0.5) / (2.0 * variance).sqrt()).erfc() / 2.0
+  upper = ((excess - 0.5) / (2.0 * variance).sqrt()).erfc() / 2.0
+  match alternative {
+    :less => lower
+    :greater => upper
+    :two_sided => min(2.0 * min(lower, upper), 1.0)
+  }
+}
+
+pub fn approximate_rank_sum(first: List<Int>, second: List<Int>, alternative: Alternative) -> F64 {
+  pairs = F64(first.size * second.size)
+  n = F64(first.size + second.size)
+  variance = pairs / 12.0 * (n + 1.0 - tie_term(first + second) / (n * (n - 1.0)))
+  normal_tail(u(first, second) - pairs / 2.0, variance, alternative)
+}
+
+pub fn approximate_signed_rank(differences: List<Int>, alternative: Alternative) -> F64 {
+  magnitudes = differences.filter(d => d != 0).map(d => d.abs())
+  n = F64(magnitudes.size)
+  variance = n * (n + 1.0) * (2.0 * n + 1.0) / 24.0 - tie_term(magnitudes) / 48.0
+  normal_tail(positive_rank_total(differences) - n * (n + 1.0) / 4.0, variance, alternative)
+}

@@ -33,6 +33,22 @@ test "the counts are those of trying every arrangement" (first: Sample, second: 
   }
 }
 
+test "U counts half of the ties" {
+  expect run([4, 5, 5, 3, 5], [2, 3, 1, 3, 4]).statistic == 22.5
+}
+
+test "U and the matchup are the textbook's, under any limit" (
+  first: Sample,
+  second: Sample,
+  limit: u16,
+) {
+  found = run(ints(first), ints(second), work_limit: limit)
+  expect found.statistic == model.u(ints(first), ints(second))
+  expect found.matchup.wins == first.sum(a => second.count(b => a > b))
+  expect found.matchup.ties == first.sum(a => second.count(b => a == b))
+  expect found.matchup.losses == first.sum(a => second.count(b => a < b))
+}
+
 test "a lopsided distribution's smaller tail isn't doubled" {
   expect counts(run([9], [1, 1, 1, 1], :greater).p_value) == "1/5"
   expect counts(run([9], [1, 1, 1, 1]).p_value) == "1/5"
@@ -76,6 +92,17 @@ test "past the work limit, it's the normal approximation" {
     run([4, 5, 5, 3, 5], [2, 3, 1, 3, 4], :two_sided, 0).p_value,
     0.041258044757493,
   )
+}
+
+test "the approximation is the textbook's for any samples" (first: Sample, second: Sample) {
+  for alternative in Alternative.all {
+    expected = model.approximate_rank_sum(ints(first), ints(second), alternative)
+    expect approximates(run(ints(first), ints(second), alternative, 0).p_value, expected)
+  }
+}
+
+test "at the mean, the continuity correction doesn't take p past 1" {
+  expect run([1, 4], [2, 3], :two_sided, 0).p_value == :approximate(1.0)
 }
 
 test "if every value ties, p is 1" {

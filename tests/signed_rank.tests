@@ -20,6 +20,7 @@ test "the counts are those of trying every choice of signs" (changes: Changes) {
   for alternative in Alternative.all {
     found = signed_rank(differences, alternative)
     expect counts(found.p_value) == model.signed_rank(differences, alternative)
+    expect found.statistic == model.positive_rank_total(differences)
     expect found.matchup.wins == differences.count(d => d > 0)
     expect found.matchup.ties == differences.count(d => d == 0)
     expect found.matchup.losses == differences.count(d => d < 0)
@@ -50,6 +51,18 @@ test "past the work limit, it's the normal approximation" {
   expect approximates(signed_rank(changes, :less, 0).p_value, 0.922912871638279)
   expect approximates(signed_rank(changes, :greater, 0).p_value, 0.0998429604678792)
   expect approximates(signed_rank(changes, :two_sided, 0).p_value, 0.199685920935758)
+}
+
+test "the approximation is the textbook's for any differences" (changes: Changes) {
+  differences = changes.map(change => Int(change))
+  for alternative in Alternative.all {
+    expected = model.approximate_signed_rank(differences, alternative)
+    expect approximates(signed_rank(differences, alternative, 0).p_value, expected)
+  }
+}
+
+test "at the mean, the continuity correction doesn't take p past 1" {
+  expect signed_rank([1, 2, -3], :two_sided, 0).p_value == :approximate(1.0)
 }
 
 test "what can't be ranked is refused" {
