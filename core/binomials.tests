@@ -24,3 +24,12 @@ test "a huge number is refused before any work is done on it" {
   expect binomials.choose(2_000_000, 1_000_000, edit budget) fails OverLimit { .. }
   expect budget.left == 1_000_000_000
 }
+
+test "the memory of all the rows is paid for" {
+  var binomials = Binomials(), budget = Budget(1 << 40)
+  for (n, k) in [(900, 20), (900, 450), (800, 500)] {
+    _ = binomials.choose(n, k, edit budget)
+    kept = binomials.rows.values().sum(row => row.sum(ways => list_words + ways.limbs.size))
+    expect budget.most_held >= kept
+  }
+}

@@ -109,7 +109,16 @@ fn splits(
     starts = longer
   }
 
-  starts.map(shares => Split { shares, ways: binomials.deal(shares, edit budget) })
+  // For a large tie, the counts take far more memory than the shares.
+  var found = List<Split>(), held: i128 = 0
+  for shares in take starts {
+    ways = binomials.deal(shares, edit budget)
+    held += 2 * list_words + shares.size + ways.limbs.size
+    budget.hold(held)
+    found.push(Split { shares, ways })
+  }
+
+  found
 }
 
 // Deals one more tie, in every way that there's room for.

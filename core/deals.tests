@@ -53,3 +53,28 @@ test "a hopeless count gives up long before its budget is spent" {
 
   expect budget.left > 90_000_000
 }
+
+test "the memory of a table's states and counts is paid for" {
+  sizes = [20, 21, 22]
+  var binomials = Binomials(), earlier = Budget(1 << 40), budget = Budget(1 << 40)
+  var table = Table { width: 3 }
+  table.add(sizes.map(size => Hand { size, room: size, total: 0 }), [1], [1])
+
+  tie = Tie { rank: 21, size: 20 }
+  next = table.after(tie, splits(tie.size, sizes, edit binomials, edit earlier), edit budget)
+  expect next.states.size == 231
+  expect budget.most_held >= next.states.size * (list_words + 3 * sizes.size) + next.counts.size
+}
+
+test "the memory of a tie's splits is paid for, with their counts" {
+  var binomials = Binomials(), budget = Budget(1 << 40)
+  found = splits(600, [2, 3, 600, 600], edit binomials, edit budget)
+  expect budget.most_held
+    >= found.sum(split => 2 * list_words + split.shares.size + split.ways.limbs.size)
+}
+
+test "a list of splits that outgrows the budget stops before any of them is counted" {
+  var binomials = Binomials(), budget = Budget(100_000)
+  expect splits(30, [30, 30, 30], edit binomials, edit budget) fails OverLimit { .. }
+  expect binomials == Binomials()
+}

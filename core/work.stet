@@ -14,7 +14,8 @@ const fresh_word_steps = 40
 // The field is private, so that only a Budget can say that the limit was passed.
 pub type OverLimit { missing: i128 }
 
-pub type Budget { pub readonly left: Size, most_held: i128 = 0 }
+// `most_held` is how many words of memory have been paid for.
+pub type Budget { pub readonly left: Size, pub readonly most_held: i128 = 0 }
 
 pub fn Budget.new(limit: Size) -> Budget { Budget { left: limit } }
 
@@ -30,6 +31,12 @@ pub fn Budget.spend(edit self, steps: i128) fails OverLimit {
 
 // Pays for the memory of a table of this many words, as far as it's larger than any before it.
 pub fn Budget.hold(edit self, words: i128) fails OverLimit {
+  spec steps = max(words - old @most_held, 0) * fresh_word_steps
+  claim fails == (steps > old @left)
+  claim if succeeds {
+    @left == old @left - steps and @most_held == max(old @most_held, words)
+  }
+
   if words <= @most_held { return }
   @spend((words - @most_held) * fresh_word_steps)
   @most_held = words

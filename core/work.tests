@@ -13,3 +13,8 @@ test "memory is paid for once, at its peak" {
   expect budget.left == 0
   expect budget.hold(11) fails OverLimit { .. }
 }
+
+test "500,000,000 steps can't pay for a table of over 100 MB" {
+  var budget = Budget(500_000_000)
+  expect budget.hold(100_000_000 / 8 + 1) fails OverLimit { .. }
+}
