@@ -48,13 +48,26 @@ demo/main.stet uses all three tests. Run it with `stet run demo/main.stet`.
 Each call takes a `work_limit`, in steps of about one operation on a 64-bit word. Memory is charged
 as steps too. It reads no clock, so the same data gets the same answer on any machine. The default
 of 500,000,000 took under a second and 250 MB on all that we tried, apart from sorting the data.
-Here is about how far it reaches:
+These sizes were exact on all the random samples that we drew. They're a guide and not a promise,
+since the work depends on just where the ties fall.
 
-| Test | Without ties | With ties |
-|-|-|-|
-| Rank-sum | 130 against 130 | 100 against 100 on 100 levels, or 250 against 250 on five |
-| Signed-rank | 650 pairs | 2,000 pairs on nine levels |
-| Kruskal-Wallis | three groups of 10, or four of 5 | three groups of 15 on five levels, or of 50 on three |
+| Test | No ties | Some ties | Only a few levels |
+|-|-|-|-|
+| Rank-sum, equal samples | 130 against 130 | 100 against 100 | 250 against 250 on five |
+| Rank-sum, unequal | 30 against 500 | 30 against 250 | 30 against 10,000 on five |
+| Signed-rank | 650 pairs | 450 pairs | 2,000 pairs on nine |
+| Kruskal-Wallis, three equal groups | 10 each | 9 each | 14 each on five, or 50 on three |
+| Three unequal groups | 7, 8, 9 | 5, 6, 7 | 10, 11, 12 on five, or 35, 40, 45 on three |
+| Four equal groups | 5 each | 4 each | 7 each on five |
+| Four unequal groups | 3, 4, 4, 5 | 3, 3, 4, 4 | 4, 5, 5, 6 on five |
+
+- **A few ties cost more than none,** since a rank that ends in a half doubles the possible totals.
+  With just two values tied, 130 against 130 is approximate, and so are 650 pairs. If your values
+  can tie at all, plan by the middle column.
+- **Unequal groups cost Kruskal-Wallis more than equal ones,** since only groups of one size share
+  their work. Even without ties, groups of 8, 9 and 10 are approximate, and so are 4, 4, 5 and 5.
+
+A `work_limit` of `4 * ranktests.default_work_limit` makes those four exact.
 
 Past the limit, the first two tests use the normal approximation with a continuity correction of
 half a rank, and Kruskal-Wallis uses chi-squared. All three allow for ties. They're rough far out in
