@@ -1,8 +1,11 @@
 // The dynamic program behind the rank-sum and signed-rank tests: how many subsets of some scored
 // items have each total.
 
-import big { Nat }
-import ./binomials { Binomials }
+part proofs/distribution
+
+import big { Nat, limbs_value }
+import ./arrangements { repeated, subsets_up_to }
+import ./binomials { Binomials, binomial }
 import ./words
 import ./work { Budget, allocation_steps }
 
@@ -15,6 +18,31 @@ pub data Block { score: Int, size: Size } where score > 0
 // Only the totals that occur are stored, in rising order, so heavy ties make a small table.
 // `counts` has `width` words for each of them.
 pub type Distribution { totals: List<Int>, counts: List<u64>, width: Size }
+  claim @counts.size == @totals.size * @width
+  claim is_rising(@totals)
+
+spec fn is_rising(totals: [Int]) -> Bool {
+  every j in 0..totals.size {
+    totals[j] >= 0 and every i in 0..j { totals[i] <= totals[j] }
+  }
+}
+
+// The score of each item in some blocks.
+pub spec fn scores_of(blocks: [Block]) -> [Int] {
+  claim every score in result { score >= 0 }
+
+  last = blocks.last() else return []
+  scores_of(blocks[..blocks.size - 1]) + repeated(last.score, last.size)
+}
+
+// How many subsets the table has with a total of at most `limit`.
+spec fn Distribution.up_to(self, limit: Int) -> Int { @first(@totals.size, limit) }
+
+// As far as `highest`, the table counts just the subsets of the items with these scores.
+pub spec fn Distribution.is_of(self, scores: [Int], highest: Int) -> Bool {
+  (every score in scores { score >= 0 })
+    and every limit in 0..=highest { @up_to(limit) == subsets_up_to(scores, limit) }
+}
 
 // Counts the subsets of the blocks' items by their totals, up to `highest`. No total may have more
 // subsets than fit in `max_bits` bits.
@@ -26,9 +54,18 @@ pub fn Distribution.of(
   edit budget: Budget,
 ) -> Distribution {
   require highest >= 0
+  claim if succeeds { result.is_of(scores_of(blocks), highest) }
 
   var table = Distribution { totals: [0], counts: [1], width: 1 }, items = 0
   for done, block in blocks {
+    invariant table.is_of(scores_of(blocks[..done]), highest)
+    invariant items >= 0 and table.width == min(items, max_bits) / 64 + 1
+
+    spec earlier = table
+    spec scores = scores_of(blocks[..done])
+    spec longer = scores + repeated(block.score, block.size)
+    prove scores_of(blocks[..done + 1]) == longer
+
     // A table never shrinks, and each block copies all of it at least once.
     budget.foresee(i128(blocks.size - done) * table.size() * (entry_steps + table.width))
 
@@ -36,11 +73,26 @@ pub fn Distribution.of(
     width = min(items, max_bits) / 64 + 1
     if block.size == 1 {
       table = table.merged(table, block.score, highest, width, edit budget)
+      prove longer == scores + [block.score]
+      prove every limit in 0..=highest { table.up_to(limit) == subsets_up_to(longer, limit) } by {
+        earlier.is_right_at(scores, highest, limit - block.score)
+      }
     } else {
       most = min(block.size, highest / block.score)
       var ways = List<Nat>()
-      for taken in 0..=most { ways.push(binomials.choose(block.size, taken, edit budget)) }
+      for taken in 0..=most {
+        invariant ways.size == taken
+        invariant every k, count in ways { count.value() == binomial(block.size, k) }
+
+        ways.push(binomials.choose(block.size, taken, edit budget))
+      }
+
+      prove most >= block.size or highest < (most + 1) * block.score
       table = table.extended(ways, block.score, highest, width, edit budget)
+      prove every limit in 0..=highest { table.up_to(limit) == subsets_up_to(longer, limit) } by {
+        earlier.mixes_binomials(scores, highest, ways, block, limit)
+        arrangements.tied_at_once(scores, block.score, block.size, most, limit)
+      }
     }
   }
 
@@ -82,6 +134,12 @@ fn Distribution.extended(
   edit budget: Budget,
 ) -> Distribution {
   require not ways.is_empty()
+  proved require score >= 0
+  claim if succeeds { result.width == width }
+  claim if succeeds {
+    every limit in 0..=highest { result.up_to(limit) == @mixed(ways, score, limit) }
+  }
+
   decreases ways.size
 
   if ways.size == 1 { return @scaled(ways[0], highest, width, edit budget) }
@@ -89,6 +147,16 @@ fn Distribution.extended(
   shift = half * score
   fewer = @extended(ways[..half], score, highest, width, edit budget)
   more = @extended(ways[half..], score, highest - shift, width, edit budget)
+  prove every limit in 0..=highest {
+    fewer.up_to(limit) + more.up_to(limit - shift) == @mixed(ways, score, limit)
+  } by {
+    @mixes_by_halves(ways, half, score, limit)
+    if limit < shift {
+      more.stops_at(0, limit - shift)
+      @mixes_none_below_zero(ways[half..], score, limit - shift)
+    }
+  }
+
   fewer.merged(more, shift, highest, width, edit budget)
 }
 
@@ -100,6 +168,11 @@ fn Distribution.scaled(
   width: Size,
   edit budget: Budget,
 ) -> Distribution {
+  claim if succeeds { result.width == width }
+  claim if succeeds {
+    every limit in 0..=highest { result.up_to(limit) == factor.value() * @up_to(limit) }
+  }
+
   size = @size_up_to(highest)
   each_steps = entry_steps + width + @width * factor.limbs.size
   budget.spend(2 * allocation_steps + i128(size) * each_steps)
@@ -107,7 +180,29 @@ fn Distribution.scaled(
 
   var counts = List<u64>.filled(size * width, 0)
   for i in 0..size {
+    invariant counts.size == size * width
+    invariant every at in i * width..counts.size { counts[at] == 0 }
+    invariant every done in 0..i {
+      count_at(counts, width, done) == count_at(@counts, @width, done) * factor.value()
+    }
+
+    spec earlier = counts
+    prove 0 <= i * width <= (i + 1) * width <= counts.size
+    proof big.value_of_zeros(counts[i * width..(i + 1) * width])
     words.add_product(edit counts[i * width..(i + 1) * width], @count(i), factor.limbs)
+    prove count_at(counts, width, i) == count_at(@counts, @width, i) * factor.value()
+    prove every done in 0..i {
+      count_at(counts, width, done) == count_at(earlier, width, done)
+    } by {
+      same_count(counts, earlier, width, done, i * width)
+    }
+  }
+
+  prove every limit in 0..=highest {
+    first_up_to(@totals[..size], counts, width, size, limit) == factor.value() * @up_to(limit)
+  } by {
+    @scales(size, counts, width, factor.value(), size, limit)
+    @stops_at(size, limit)
   }
 
   Distribution { totals: copy @totals[..size], counts, width }
@@ -122,6 +217,14 @@ fn Distribution.merged(
   width: Size,
   edit budget: Budget,
 ) -> Distribution {
+  proved require shift >= 0, width >= @width
+  claim if succeeds { result.width == width }
+  claim if succeeds {
+    every limit in 0..=highest {
+      result.up_to(limit) == @up_to(limit) + other.up_to(limit - shift)
+    }
+  }
+
   others = other.size_up_to(highest - shift)
   budget.spend(2 * allocation_steps + i128(@size() + others) * (entry_steps + width))
   budget.hold(i128(@size() + others) * (1 + width))
@@ -130,6 +233,20 @@ fn Distribution.merged(
   totals.reserve(@size() + others)
   counts.reserve((@size() + others) * width)
   while i < @size() or j < others {
+    invariant 0 <= i <= @totals.size and 0 <= j <= others
+    invariant counts.size == totals.size * width
+    invariant is_rising(totals)
+    invariant i == @totals.size or every done in totals { done <= @totals[i] }
+    invariant j == others or every done in totals { done <= other.totals[j] + shift }
+    invariant every limit in 0..=highest {
+      first_up_to(totals, counts, width, totals.size, limit)
+        == @first(i, limit) + other.first(j, limit - shift)
+    }
+
+    spec earlier_totals = totals
+    spec earlier_counts = counts
+    spec earlier_i = i
+    spec earlier_j = j
     has_mine = j == others or (i < @size() and @totals[i] <= other.totals[j] + shift)
     total = if has_mine { @totals[i] } else { other.totals[j] + shift }
     totals.push(total)
@@ -140,18 +257,52 @@ fn Distribution.merged(
       i += 1
     }
 
-    while counts.size < start + width { counts.push(0) }
+    spec mine = counts[start..]
+    prove counts == earlier_counts + mine and mine.size <= width
+    prove limbs_value(mine) == if has_mine { count_at(@counts, @width, earlier_i) } else { 0 }
+    while counts.size < start + width {
+      invariant start <= counts.size <= start + width and counts[..start] == earlier_counts
+      invariant limbs_value(counts[start..]) == limbs_value(mine)
+
+      proof big.value_after_push(counts[start..], 0)
+      counts.push(0)
+    }
+
     if j < others and other.totals[j] + shift == total {
       words.add(edit counts[start..], other.count(j))
       j += 1
     }
+
+    spec added = counts[start..]
+    prove counts == earlier_counts + added and added.size == width
+    prove limbs_value(added)
+      == limbs_value(mine)
+        + if j > earlier_j { count_at(other.counts, other.width, earlier_j) } else { 0 }
+    prove every limit in 0..=highest {
+      first_up_to(totals, counts, width, totals.size, limit)
+        == @first(i, limit) + other.first(j, limit - shift)
+    } by {
+      one_more_entry(earlier_totals, earlier_counts, width, total, added, limit)
+    }
+  }
+
+  prove every limit in 0..=highest {
+    other.first(others, limit - shift) == other.up_to(limit - shift)
+  } by {
+    other.stops_at(others, limit - shift)
   }
 
   Distribution { totals, counts, width }
 }
 
 fn Distribution.size_up_to(self, highest: Int) -> Size {
+  claim result == @totals.size or (result < @totals.size and @totals[result] > highest)
+
   @totals.partition_point(total => total <= highest)
 }
 
-inline fn Distribution.count(self, i: Int) -> [u64] { @counts[i * @width..(i + 1) * @width] }
+inline fn Distribution.count(self, i: Int) -> [u64] {
+  claim result.size == @width and limbs_value(result) == count_at(@counts, @width, i)
+
+  @counts[i * @width..(i + 1) * @width]
+}

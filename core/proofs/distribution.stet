@@ -1,0 +1,162 @@
+// The lemmas about a Distribution's words and totals.
+
+part of distribution
+
+// The number that a table's words hold for its total at position i.
+spec fn count_at(counts: [u64], width: Int, i: Int) -> Int {
+  opaque
+  if 0 <= i * width <= (i + 1) * width <= counts.size {
+    limbs_value(counts[i * width..(i + 1) * width])
+  } else {
+    0
+  }
+}
+
+// Adds up the counts of those of the first n totals that are at most `limit`.
+spec fn first_up_to(totals: [Int], counts: [u64], width: Int, n: Int, limit: Int) -> Int {
+  if n <= 0 or n > totals.size { return 0 }
+  first_up_to(totals, counts, width, n - 1, limit)
+    + if totals[n - 1] <= limit { count_at(counts, width, n - 1) } else { 0 }
+}
+
+spec fn Distribution.first(self, n: Int, limit: Int) -> Int {
+  first_up_to(@totals, @counts, @width, n, limit)
+}
+
+// What `extended` counts up to `limit`.
+spec fn Distribution.mixed(self, ways: [Nat], score: Int, limit: Int) -> Int {
+  last = ways.last() else return 0
+  @mixed(ways[..ways.size - 1], score, limit)
+    + last.value() * @up_to(limit - (ways.size - 1) * score)
+}
+
+// The totals are in order, so those up to a limit are the first few.
+proof fn Distribution.stops_at(self, n: Int, limit: Int) {
+  require 0 <= n <= @totals.size, n == @totals.size or @totals[n] > limit
+  claim @up_to(limit) == @first(n, limit)
+  decreases @totals.size - n
+
+  if n < @totals.size { @stops_at(n + 1, limit) }
+}
+
+proof fn earlier_entries_stay(
+  totals: [Int],
+  counts: [u64],
+  width: Int,
+  total: Int,
+  count: [u64],
+  n: Int,
+  limit: Int,
+) {
+  require width >= 0, counts.size == totals.size * width, n <= totals.size
+  claim first_up_to(totals + [total], counts + count, width, n, limit)
+    == first_up_to(totals, counts, width, n, limit)
+
+  if n > 0 {
+    earlier_entries_stay(totals, counts, width, total, count, n - 1, limit)
+    prove 0 <= (n - 1) * width <= n * width <= counts.size
+    same_count(counts + count, counts, width, n - 1, counts.size)
+  }
+}
+
+proof fn same_count(a: [u64], b: [u64], width: Int, i: Int, end: Int) {
+  require width >= 0,
+    i >= 0,
+    (i + 1) * width <= end,
+    0 <= end <= min(a.size, b.size),
+    a[..end] == b[..end]
+  claim count_at(a, width, i) == count_at(b, width, i)
+
+  prove 0 <= i * width <= (i + 1) * width
+  prove a[i * width..(i + 1) * width] == a[..end][i * width..(i + 1) * width]
+  prove a[i * width..(i + 1) * width] == b[i * width..(i + 1) * width]
+}
+
+proof fn one_more_entry(
+  totals: [Int],
+  counts: [u64],
+  width: Int,
+  total: Int,
+  count: [u64],
+  limit: Int,
+) {
+  require counts.size == totals.size * width, count.size == width
+  claim first_up_to(totals + [total], counts + count, width, totals.size + 1, limit)
+    == first_up_to(totals, counts, width, totals.size, limit)
+      + if total <= limit { limbs_value(count) } else { 0 }
+
+  earlier_entries_stay(totals, counts, width, total, count, totals.size, limit)
+  prove (counts + count)[totals.size * width..(totals.size + 1) * width] == count
+  prove count_at(counts + count, width, totals.size) == limbs_value(count)
+}
+
+proof fn Distribution.scales(
+  self,
+  size: Int,
+  counts: [u64],
+  width: Int,
+  factor: Int,
+  n: Int,
+  limit: Int,
+) {
+  require 0 <= n <= size <= @totals.size
+  require every i in 0..size {
+    count_at(counts, width, i) == count_at(@counts, @width, i) * factor
+  }
+
+  claim first_up_to(@totals[..size], counts, width, n, limit) == factor * @first(n, limit)
+
+  if n > 0 { @scales(size, counts, width, factor, n - 1, limit) }
+}
+
+proof fn Distribution.mixes_by_halves(self, ways: [Nat], half: Int, score: Int, limit: Int) {
+  require 0 <= half <= ways.size
+  claim @mixed(ways, score, limit)
+    == @mixed(ways[..half], score, limit) + @mixed(ways[half..], score, limit - half * score)
+
+  if half < ways.size {
+    @mixes_by_halves(ways[..ways.size - 1], half, score, limit)
+    prove ways[..ways.size - 1][half..] == ways[half..][..ways.size - half - 1]
+    prove ways[..ways.size - 1][..half] == ways[..half]
+  }
+}
+
+proof fn Distribution.mixes_none_below_zero(self, ways: [Nat], score: Int, limit: Int) {
+  require limit < 0, score >= 0
+  claim @mixed(ways, score, limit) == 0
+
+  if ways.size > 0 {
+    @mixes_none_below_zero(ways[..ways.size - 1], score, limit)
+    @stops_at(0, limit - (ways.size - 1) * score)
+  }
+}
+
+// A table is right below zero too, where it has nothing.
+proof fn Distribution.is_right_at(self, scores: [Int], highest: Int, limit: Int) {
+  require @is_of(scores, highest), limit <= highest
+  claim @up_to(limit) == subsets_up_to(scores, limit)
+
+  if limit < 0 {
+    @stops_at(0, limit)
+    arrangements.none_below_zero(scores, limit)
+  }
+}
+
+proof fn Distribution.mixes_binomials(
+  self,
+  scores: [Int],
+  highest: Int,
+  ways: [Nat],
+  block: Block,
+  limit: Int,
+) {
+  require @is_of(scores, highest), limit <= highest
+  require every k, count in ways { count.value() == binomial(block.size, k) }
+  claim @mixed(ways, block.score, limit)
+    == arrangements.with_tied(scores, block.score, block.size, ways.size - 1, limit)
+
+  if ways.size > 0 {
+    @mixes_binomials(scores, highest, ways[..ways.size - 1], block, limit)
+    @is_right_at(scores, highest, limit - (ways.size - 1) * block.score)
+  }
+}
