@@ -67,3 +67,41 @@ proof fn one_more_tied(scores: [Int], score: Int, size: Int, most: Int, limit: I
 
   if most >= 0 { one_more_tied(scores, score, size, most - 1, limit) }
 }
+
+pub proof fn order_is_ignored(a: [Int], b: [Int], limit: Int) {
+  require is_permutation(a, b)
+  claim subsets_up_to(a, limit) == subsets_up_to(b, limit)
+  decreases a.size
+
+  if a.last() is some(last) {
+    at = place_of_last(a, b)
+    order_is_ignored(a[..a.size - 1], b.without(at), limit)
+    order_is_ignored(a[..a.size - 1], b.without(at), limit - last)
+    any_item_can_go_last(b, at, limit)
+  }
+}
+
+// Where the last item of a list is in a reordering of it.
+pub spec fn place_of_last<T: Exact>(a: [T], b: [T]) -> Int {
+  require a.size > 0, is_permutation(a, b)
+  claim 0 <= result < b.size
+    and identical(b[result], a[a.size - 1])
+    and is_permutation(a[..a.size - 1], b.without(result))
+
+  b.find_where(item => identical(item, a[a.size - 1])) else 0
+}
+
+proof fn any_item_can_go_last(scores: [Int], at: Int, limit: Int) {
+  require 0 <= at < scores.size
+  claim subsets_up_to(scores, limit)
+    == subsets_up_to(scores.without(at), limit)
+      + subsets_up_to(scores.without(at), limit - scores[at])
+
+  if at < scores.size - 1 {
+    rest = scores[..scores.size - 1]
+    last = scores[scores.size - 1]
+    prove scores.without(at) == rest.without(at) + [last]
+    any_item_can_go_last(rest, at, limit)
+    any_item_can_go_last(rest, at, limit - last)
+  }
+}

@@ -38,6 +38,11 @@ pub spec fn scores_of(blocks: [Block]) -> [Int] {
 // How many subsets the table has with a total of at most `limit`.
 spec fn Distribution.up_to(self, limit: Int) -> Int { @first(@totals.size, limit) }
 
+// How many pairs of a subset from each table have a joint total of at most `limit`.
+pub spec fn Distribution.pairs(self, other: Distribution, limit: Int) -> Int {
+  @paired(@totals.size, other, limit)
+}
+
 // As far as `highest`, the table counts just the subsets of the items with these scores.
 pub spec fn Distribution.is_of(self, scores: [Int], highest: Int) -> Bool {
   (every score in scores { score >= 0 })
@@ -104,19 +109,32 @@ pub fn Distribution.size(self) -> Size { @totals.size }
 // Returns the number of ways to take a subset from each table with a joint total of at most
 // `limit`.
 pub fn Distribution.pairs_up_to(self, other: Distribution, limit: Int, edit budget: Budget) -> Nat {
+  claim if succeeds { result.value() == @pairs(other, limit) }
+
   // A sum of fewer than 2^64 counts needs one more word than they do.
   var partners = List<u64>.filled(other.width + 1, 0)
   var pairs = List<u64>.filled(@width + partners.size + 1, 0)
   budget.spend(i128(@size()) * (entry_steps + @width * partners.size))
   budget.spend(i128(other.size()) * (entry_steps + other.width))
 
+  proof big.value_of_zeros(partners)
+  proof big.value_of_zeros(pairs)
   var next = 0
   for i, total in reverse @totals {
+    invariant 0 <= next <= other.totals.size and limbs_value(partners) == other.first_counts(next)
+    invariant next == 0 or (i < @totals.size and other.totals[next - 1] <= limit - @totals[i])
+    invariant limbs_value(pairs) + @paired(i, other, limit) == @pairs(other, limit)
+
     while next < other.size() and other.totals[next] <= limit - total {
+      invariant 0 <= next <= other.totals.size and limbs_value(partners) == other.first_counts(next)
+      invariant next == 0 or other.totals[next - 1] <= limit - total
+
       words.add(edit partners, other.count(next))
       next += 1
     }
 
+    proof other.stops_at(next, limit - total)
+    proof other.first_all_fit(next, limit - total)
     words.add_product(edit pairs, partners, @count(i))
   }
 

@@ -2,12 +2,19 @@
 // distributions are paired up, which is far less work than building the distribution of the whole.
 
 import big { Nat }
+import ./arrangements { subsets_up_to }
 import ./binomials { Binomials }
-import ./distribution { Block, Distribution }
+import ./distribution { Block, Distribution, scores_of }
 import ./work { Budget }
 
 // The totals from `lowest` to `highest`, including both. It's empty if `highest` is lower.
 pub data Span { lowest: Int, highest: Int }
+
+// The number of subsets of some items whose scores add up to a total in this span.
+pub spec fn Span.subsets(self, scores: [Int]) -> Int {
+  if @highest < @lowest { return 0 }
+  subsets_up_to(scores, @highest) - subsets_up_to(scores, @lowest - 1)
+}
 
 // Returns how many subsets of the blocks' items have a total in `span`. No total up to the span's
 // end may have more subsets than fit in `max_bits` bits.
@@ -19,6 +26,7 @@ pub fn count(
   edit budget: Budget,
 ) -> Nat {
   require span.lowest >= 0
+  claim if succeeds { result.value() == span.subsets(scores_of(old blocks)) }
 
   if span.highest < span.lowest { return Nat.zero() }
 
@@ -30,6 +38,7 @@ pub fn count(
   middle = balanced_split(blocks, span.highest)
   front = Distribution.of(blocks[..middle], span.highest, max_bits, edit binomials, edit budget)
   back = Distribution.of(blocks[middle..], span.highest, max_bits, edit binomials, edit budget)
+  proof halves_make_whole(old blocks, blocks[..middle], blocks[middle..], front, back, span.highest)
 
   // `pairs_up_to` multiplies for each entry of its first table, and only adds for the second.
   (small, large) = if front.size() <= back.size() { (front, back) } else { (back, front) }
@@ -67,3 +76,41 @@ fn Guess.adding(self, block: Block, highest: Int) -> Guess {
 }
 
 fn Guess.entries(self) -> F64 { min(@choices, @items * @items * @items) }
+
+// However the blocks are shared between two tables, pairing them up counts the subsets of them all.
+proof fn halves_make_whole(
+  blocks: [Block],
+  first: [Block],
+  second: [Block],
+  front: Distribution,
+  back: Distribution,
+  highest: Int,
+) {
+  require is_permutation(first + second, blocks)
+  require front.is_of(scores_of(first), highest), back.is_of(scores_of(second), highest)
+  claim every limit in -1..=highest {
+    front.pairs(back, limit) == subsets_up_to(scores_of(blocks), limit)
+      and back.pairs(front, limit) == subsets_up_to(scores_of(blocks), limit)
+  } by {
+    same_items(blocks, first, second)
+    same_items(blocks, second, first)
+    front.pairs_are_subsets(back, scores_of(first), scores_of(second), highest, limit)
+    back.pairs_are_subsets(front, scores_of(second), scores_of(first), highest, limit)
+    arrangements.order_is_ignored(scores_of(first) + scores_of(second), scores_of(blocks), limit)
+    arrangements.order_is_ignored(scores_of(second) + scores_of(first), scores_of(blocks), limit)
+  }
+}
+
+proof fn same_items(blocks: [Block], first: [Block], second: [Block]) {
+  require is_permutation(first + second, blocks)
+  claim is_permutation(scores_of(first) + scores_of(second), scores_of(blocks))
+
+  halves = scores_of(first) + scores_of(second)
+  prove every score in halves + scores_of(blocks) {
+    halves.count_of(score) == scores_of(blocks).count_of(score)
+  } by {
+    distribution.items_with_score(first, score)
+    distribution.items_with_score(second, score)
+    distribution.items_with_score(blocks, score)
+  }
+}

@@ -160,3 +160,97 @@ proof fn Distribution.mixes_binomials(
     @is_right_at(scores, highest, limit - (ways.size - 1) * block.score)
   }
 }
+
+// Adds up the first n counts.
+spec fn Distribution.first_counts(self, n: Int) -> Int {
+  if n <= 0 { 0 } else { @first_counts(n - 1) + count_at(@counts, @width, n - 1) }
+}
+
+proof fn Distribution.first_all_fit(self, n: Int, limit: Int) {
+  require 0 <= n <= @totals.size, n == 0 or @totals[n - 1] <= limit
+  claim @first(n, limit) == @first_counts(n)
+
+  if n > 0 { @first_all_fit(n - 1, limit) }
+}
+
+// Pairs the subsets of the first n totals with those in another table that keep within `limit`.
+spec fn Distribution.paired(self, n: Int, other: Distribution, limit: Int) -> Int {
+  if n <= 0 or n > @totals.size { return 0 }
+  @paired(n - 1, other, limit)
+    + count_at(@counts, @width, n - 1) * other.up_to(limit - @totals[n - 1])
+}
+
+// The same, with the subsets of some items in place of a table.
+spec fn Distribution.joined(self, n: Int, scores: [Int], limit: Int) -> Int {
+  if n <= 0 or n > @totals.size { return 0 }
+  @joined(n - 1, scores, limit)
+    + count_at(@counts, @width, n - 1) * subsets_up_to(scores, limit - @totals[n - 1])
+}
+
+proof fn Distribution.paired_is_joined(
+  self,
+  n: Int,
+  other: Distribution,
+  theirs: [Int],
+  highest: Int,
+  limit: Int,
+) {
+  require other.is_of(theirs, highest), limit <= highest, n <= @totals.size
+  claim @paired(n, other, limit) == @joined(n, theirs, limit)
+
+  if n > 0 {
+    @paired_is_joined(n - 1, other, theirs, highest, limit)
+    other.is_right_at(theirs, highest, limit - @totals[n - 1])
+  }
+}
+
+proof fn Distribution.joins_one_more(self, n: Int, scores: [Int], limit: Int) {
+  require n <= @totals.size
+  claim @joined(n, scores, limit)
+    == if scores.last() is some(last) {
+      @joined(n, scores[..scores.size - 1], limit)
+        + @joined(n, scores[..scores.size - 1], limit - last)
+    } else {
+      @first(n, limit)
+    }
+
+  if n > 0 { @joins_one_more(n - 1, scores, limit) }
+}
+
+proof fn Distribution.joins_all(self, mine: [Int], theirs: [Int], highest: Int, limit: Int) {
+  require @is_of(mine, highest), limit <= highest, every score in theirs { score >= 0 }
+  claim @joined(@totals.size, theirs, limit) == subsets_up_to(mine + theirs, limit)
+
+  @joins_one_more(@totals.size, theirs, limit)
+  if theirs.last() is some(last) {
+    rest = theirs[..theirs.size - 1]
+    prove mine + theirs == (mine + rest) + [last]
+    @joins_all(mine, rest, highest, limit)
+    @joins_all(mine, rest, highest, limit - last)
+  } else {
+    @is_right_at(mine, highest, limit)
+  }
+}
+
+// A subset from each of two tables makes one subset of all their items.
+pub proof fn Distribution.pairs_are_subsets(
+  self,
+  other: Distribution,
+  mine: [Int],
+  theirs: [Int],
+  highest: Int,
+  limit: Int,
+) {
+  require @is_of(mine, highest), other.is_of(theirs, highest), limit <= highest
+  claim @pairs(other, limit) == subsets_up_to(mine + theirs, limit)
+
+  @paired_is_joined(@totals.size, other, theirs, highest, limit)
+  @joins_all(mine, theirs, highest, limit)
+}
+
+pub proof fn items_with_score(blocks: [Block], score: Int) {
+  claim scores_of(blocks).count_of(score)
+    == blocks.sum(block => if block.score == score { block.size } else { 0 })
+
+  if blocks.size > 0 { items_with_score(blocks[..blocks.size - 1], score) }
+}
