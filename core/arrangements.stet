@@ -1,7 +1,18 @@
 // What the exact counts are counts of, and facts about them. It's only for the proofs, and none of
 // it is compiled.
 
+import big
 import ./binomials { binomial }
+
+// Lists the total of each subset of the ranks. In the signed-rank test, a subset is one choice of
+// which differences are positive.
+pub spec fn subset_totals(ranks: [Int]) -> [Int] {
+  last = ranks.last() else return [0]
+  without_last = subset_totals(ranks[..ranks.size - 1])
+  without_last + raised(without_last, last)
+}
+
+pub spec fn raised(numbers: [Int], amount: Int) -> [Int] { numbers.map(number => number + amount) }
 
 // The number of subsets of some items whose scores add up to at most `limit`. A subset either
 // leaves out the last item or takes it.
@@ -103,5 +114,35 @@ proof fn any_item_can_go_last(scores: [Int], at: Int, limit: Int) {
     prove scores.without(at) == rest.without(at) + [last]
     any_item_can_go_last(rest, at, limit)
     any_item_can_go_last(rest, at, limit - last)
+  }
+}
+
+pub proof fn lists_every_subset(ranks: [Int]) {
+  require every rank in ranks { rank >= 0 }
+  claim subset_totals(ranks).size == big.power(2, ranks.size)
+  claim every total in subset_totals(ranks) { 0 <= total <= ranks.sum() }
+
+  if ranks.size > 0 { lists_every_subset(ranks[..ranks.size - 1]) }
+}
+
+pub spec fn within(totals: [Int], lowest: Int, highest: Int) -> Int {
+  totals.count(total => lowest <= total <= highest)
+}
+
+proof fn raised_within(totals: [Int], amount: Int, lowest: Int, highest: Int) {
+  claim within(raised(totals, amount), lowest, highest)
+    == within(totals, lowest - amount, highest - amount)
+}
+
+pub proof fn subsets_within(ranks: [Int], lowest: Int, highest: Int) {
+  require lowest <= highest
+  claim within(subset_totals(ranks), lowest, highest)
+    == subsets_up_to(ranks, highest) - subsets_up_to(ranks, lowest - 1)
+
+  if ranks.last() is some(last) {
+    rest = ranks[..ranks.size - 1]
+    subsets_within(rest, lowest, highest)
+    subsets_within(rest, lowest - last, highest - last)
+    raised_within(subset_totals(rest), last, lowest, highest)
   }
 }

@@ -4,6 +4,8 @@
 // A shared rank can end in a half, so every rank in this package is doubled to keep it whole: the
 // ranks 1, 2.5, 2.5 and 4 are written 2, 5, 5 and 8.
 
+import ./arrangements { repeated }
+
 // The comparison said that a value isn't at most itself, or contradicted its other answers.
 pub data NotAnOrder {}
 
@@ -96,7 +98,15 @@ fn ranks_of_sorted<T>(values: [T], at_most: fn(T, T) -> Bool) -> List<Int> fails
 
 // Gathers equal ranks, from the lowest up.
 pub fn ties_of(ranks: [Int]) -> List<Tie> {
-  ranks.sorted().chunks_by(rank => rank).map(run => Tie { rank: run[0], size: run.size })
+  claim is_permutation(ranks_in(result), ranks)
+
+  sorted = ranks.sorted()
+  runs = sorted.chunks_by(rank => rank)
+  ties = runs.map(run => Tie { rank: run[0], size: run.size })
+  prove every i, tie in ties { runs[i] == repeated(tie.rank, tie.size) }
+  prove every n in 0..=ties.size { ranks_in(ties[..n]) == runs[..n].flat_map(run => run) }
+  prove runs.flat_map(run => run) == sorted
+  ties
 }
 
 // Returns the sum of the squares of the ranks' distances from their mean. Ties make it smaller,
@@ -107,6 +117,18 @@ pub fn spread(ranks: [Int]) -> F64 {
 }
 
 // The rest is for the proofs, and is never compiled.
+
+// What's true of the doubled ranks of any values, however they tie.
+pub spec fn are_ranks(ranks: [Int]) -> Bool {
+  ranks.sum() == ranks.size * (ranks.size + 1)
+    and every rank in ranks { 0 < rank <= 2 * ranks.size }
+}
+
+// The rank of each value in some ties.
+pub spec fn ranks_in(ties: [Tie]) -> [Int] {
+  last = ties.last() else return []
+  ranks_in(ties[..ties.size - 1]) + repeated(last.rank, last.size)
+}
 
 // A value could take any place from just after the lower values to the last of its equals. Its
 // doubled rank is the first of those places plus the last.

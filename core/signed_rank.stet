@@ -1,13 +1,14 @@
 // Wilcoxon's signed-rank test, on differences that have been ranked by their magnitudes.
 
 import big { Nat }
+import ./arrangements { subset_totals }
 import ./binomials { Binomials }
-import ./distribution { Block }
+import ./distribution
 import ./matchup { Matchup }
 import ./p_value { PValue, Ratio }
-import ./ranking
+import ./ranking { are_ranks }
 import ./subsets
-import ./tails { Alternative, Total }
+import ./tails { Alternative, Total, is_p_value }
 import ./work { Budget, allocation_steps }
 
 // In `matchup`, a positive difference is a win, a zero is a tie and a negative one is a loss.
@@ -34,6 +35,9 @@ pub fn of_ranks(
   work_limit: Size,
 ) -> SignedRank {
   require wins <= ranks.size
+  claim if are_ranks(ranks) and result.p_value is :exact(ratio) {
+    is_p_value(ratio, subset_totals(ranks), ranks[..wins].sum(), ranks.sum() / 2, alternative)
+  }
 
   highest = ranks.size * (ranks.size + 1)
   total = Total { observed: ranks[..wins].sum(), mean: highest / 2, highest }
@@ -50,12 +54,28 @@ pub fn of_ranks(
 
 // Counts the ways to give each rank a sign.
 fn exact(ranks: [Int], total: Total, alternative: Alternative, edit budget: Budget) -> Ratio {
+  spec is_valid = are_ranks(ranks) and total.highest == ranks.sum()
+  claim if succeeds and is_valid {
+    is_p_value(result, subset_totals(ranks), total.observed, total.mean, alternative)
+  }
+
   budget.spend(allocation_steps + ranks.size / 64)
   all = Nat.from_u64(1).shl(ranks.size)
 
   var binomials = Binomials()
-  blocks = ranking.ties_of(ranks).map(tie => Block { score: tie.rank, size: tie.size })
+  blocks = subsets.blocks_of_ranks(ranks, 0)
   milder = total.milder(alternative)
+  proof if is_valid {
+    prove arrangements.raised(ranks, 0) == ranks
+    milder.order_is_ignored(distribution.scores_of(blocks), ranks)
+    arrangements.lists_every_subset(ranks)
+    if milder.lowest <= milder.highest {
+      arrangements.subsets_within(ranks, milder.lowest, milder.highest)
+    }
+
+    total.the_rest_are_extreme(subset_totals(ranks), alternative, milder)
+  }
+
   count = subsets.count(blocks, milder, all.bit_length(), edit binomials, edit budget)
   tails.ratio_without(count, all)
 }

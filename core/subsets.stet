@@ -2,9 +2,10 @@
 // distributions are paired up, which is far less work than building the distribution of the whole.
 
 import big { Nat }
-import ./arrangements { subsets_up_to }
+import ./arrangements { raised, subsets_up_to }
 import ./binomials { Binomials }
 import ./distribution { Block, Distribution, scores_of }
+import ./ranking { Tie, ranks_in }
 import ./work { Budget }
 
 // The totals from `lowest` to `highest`, including both. It's empty if `highest` is lower.
@@ -14,6 +15,16 @@ pub data Span { lowest: Int, highest: Int }
 pub spec fn Span.subsets(self, scores: [Int]) -> Int {
   if @highest < @lowest { return 0 }
   subsets_up_to(scores, @highest) - subsets_up_to(scores, @lowest - 1)
+}
+
+// Makes an item for each rank, which scores that rank and a bonus.
+pub fn blocks_of_ranks(ranks: [Int], bonus: Int) -> List<Block> {
+  claim is_permutation(scores_of(result), raised(ranks, bonus))
+
+  ties = ranking.ties_of(ranks)
+  blocks = ties.map(tie => Block { score: tie.rank + bonus, size: tie.size })
+  proof scores_are_raised_ranks(blocks, ties, bonus)
+  blocks
 }
 
 // Returns how many subsets of the blocks' items have a total in `span`. No total up to the span's
@@ -113,4 +124,27 @@ proof fn same_items(blocks: [Block], first: [Block], second: [Block]) {
     distribution.items_with_score(second, score)
     distribution.items_with_score(blocks, score)
   }
+}
+
+proof fn scores_are_raised_ranks(blocks: [Block], ties: [Tie], bonus: Int) {
+  require blocks.size == ties.size
+  require every i, tie in ties {
+    blocks[i].score == tie.rank + bonus and blocks[i].size == tie.size
+  }
+
+  claim scores_of(blocks) == raised(ranks_in(ties), bonus)
+
+  if ties.last() is some(last) {
+    scores_are_raised_ranks(blocks[..ties.size - 1], ties[..ties.size - 1], bonus)
+    prove arrangements.repeated(last.rank + bonus, last.size)
+      == raised(arrangements.repeated(last.rank, last.size), bonus)
+  }
+}
+
+pub proof fn Span.order_is_ignored(self, a: [Int], b: [Int]) {
+  require is_permutation(a, b)
+  claim @subsets(a) == @subsets(b)
+
+  arrangements.order_is_ignored(a, b, @highest)
+  arrangements.order_is_ignored(a, b, @lowest - 1)
 }

@@ -1,6 +1,7 @@
 // What "at least as extreme" means for one total of doubled ranks.
 
 import big { Nat }
+import ./arrangements { within }
 import ./p_value { Ratio }
 import ./subsets { Span }
 
@@ -18,19 +19,41 @@ pub table Alternative.reversed(self) -> Alternative {
 pub data Total { observed: Int, mean: Int, highest: Int }
   where 0 <= observed <= highest and 0 <= mean <= highest
 
-spec fn Total.is_as_extreme(self, total: Int, alternative: Alternative) -> Bool {
+spec fn is_as_extreme(total: Int, observed: Int, mean: Int, alternative: Alternative) -> Bool {
   match alternative {
-    :less => total <= @observed
-    :greater => total >= @observed
-    :two_sided => (total - @mean).abs() >= (@observed - @mean).abs()
+    :less => total <= observed
+    :greater => total >= observed
+    :two_sided => (total - mean).abs() >= (observed - mean).abs()
   }
+}
+
+pub spec fn count_extreme(
+  totals: [Int],
+  observed: Int,
+  mean: Int,
+  alternative: Alternative,
+) -> Int {
+  totals.count(total => is_as_extreme(total, observed, mean, alternative))
+}
+
+// Says whether a ratio is the exact p-value, given a list with the total of every arrangement.
+pub spec fn is_p_value(
+  ratio: Ratio,
+  totals: [Int],
+  observed: Int,
+  mean: Int,
+  alternative: Alternative,
+) -> Bool {
+  ratio.all.value() == totals.size
+    and ratio.extreme.value() == count_extreme(totals, observed, mean, alternative)
 }
 
 // Returns the totals that are less extreme than the observed one. Unlike the extreme ones, they're
 // always a single span.
 pub fn Total.milder(self, alternative: Alternative) -> Span {
   claim every total in 0..=@highest {
-    (result.lowest <= total <= result.highest) == not @is_as_extreme(total, alternative)
+    (result.lowest <= total <= result.highest)
+      == not is_as_extreme(total, @observed, @mean, alternative)
   }
 
   claim result.lowest >= 0 and result.highest <= @highest
@@ -50,6 +73,9 @@ pub fn Total.milder(self, alternative: Alternative) -> Span {
 
 // Returns the p-value, given that `milder` of `all` the arrangements are less extreme.
 pub fn ratio_without(milder: Nat, take all: Nat) -> Ratio {
+  claim result.all.value() == (old all).value()
+    and result.extreme.value() == (old all).value() - milder.value()
+
   extreme = all.checked_sub(milder) else panic("the milder arrangements are among them all")
   Ratio { extreme, all }
 }
@@ -67,4 +93,20 @@ pub fn Total.normal_chance(self, alternative: Alternative, variance: F64) -> F64
     :greater => (F64(excess - 1) / scale).erfc() / 2.0
     :two_sided => (F64(max(excess.abs() - 1, 0)) / scale).erfc()
   }
+}
+
+pub proof fn Total.the_rest_are_extreme(
+  self,
+  totals: [Int],
+  alternative: Alternative,
+  milder: Span,
+) {
+  require every total in totals { 0 <= total <= @highest }
+  require every total in 0..=@highest {
+    (milder.lowest <= total <= milder.highest)
+      == not is_as_extreme(total, @observed, @mean, alternative)
+  }
+
+  claim count_extreme(totals, @observed, @mean, alternative)
+    == totals.size - within(totals, milder.lowest, milder.highest)
 }
