@@ -12,6 +12,14 @@ pub spec fn subset_totals(ranks: [Int]) -> [Int] {
   without_last + raised(without_last, last)
 }
 
+// Lists the total of each way to choose `size` of the ranks. In the rank-sum test, that's one
+// choice of which values are the first sample's.
+pub spec fn sample_totals(ranks: [Int], size: Int) -> [Int] {
+  last = ranks.last() else return if size == 0 { [0] } else { [] }
+  rest = ranks[..ranks.size - 1]
+  sample_totals(rest, size) + raised(sample_totals(rest, size - 1), last)
+}
+
 pub spec fn raised(numbers: [Int], amount: Int) -> [Int] { numbers.map(number => number + amount) }
 
 // The number of subsets of some items whose scores add up to at most `limit`. A subset either
@@ -129,7 +137,7 @@ pub spec fn within(totals: [Int], lowest: Int, highest: Int) -> Int {
   totals.count(total => lowest <= total <= highest)
 }
 
-proof fn raised_within(totals: [Int], amount: Int, lowest: Int, highest: Int) {
+pub proof fn raised_within(totals: [Int], amount: Int, lowest: Int, highest: Int) {
   claim within(raised(totals, amount), lowest, highest)
     == within(totals, lowest - amount, highest - amount)
 }

@@ -1,17 +1,38 @@
 // The rank-sum test of Wilcoxon, Mann and Whitney, on two samples that have been ranked together.
 
-import ./binomials { Binomials }
-import ./distribution { Block }
+part proofs/rank_sum
+
+import ./arrangements { raised, sample_totals, subsets_up_to, within }
+import ./binomials { Binomials, binomial, symmetry }
+import ./distribution
 import ./matchup { Matchup }
 import ./p_value { PValue, Ratio }
-import ./ranking
+import ./ranking { are_ranks }
 import ./subsets { Span }
-import ./tails { Alternative, Total }
+import ./tails { Alternative, Total, count_extreme }
 import ./work { Budget }
 
 // `matchup` sets every value of the first sample against every value of the second. `statistic` is
 // Mann and Whitney's U, which is the first sample's wins and half its ties.
 pub data RankSum { p_value: PValue, matchup: Matchup, statistic: F64 }
+
+// Says whether a ratio counts every choice of which ranks are the first sample's, and those whose
+// total is at least as extreme as the real one.
+pub spec fn is_p_value(
+  ratio: Ratio,
+  ranks: [Int],
+  first_size: Int,
+  alternative: Alternative,
+) -> Bool {
+  0 <= first_size <= ranks.size
+    and tails.is_p_value(
+      ratio,
+      sample_totals(ranks, first_size),
+      ranks[..first_size].sum(),
+      first_size * (ranks.size + 1),
+      alternative,
+    )
+}
 
 // The first `first_size` ranks are the first sample's, and the rest are the second's.
 pub fn of_ranks(
@@ -21,6 +42,9 @@ pub fn of_ranks(
   work_limit: Size,
 ) -> RankSum {
   require 0 < first_size < ranks.size
+  claim if are_ranks(ranks) and result.p_value is :exact(ratio) {
+    is_p_value(ratio, ranks, first_size, alternative)
+  }
 
   pairs = matchup.between(ranks[..first_size], ranks[first_size..])
   RankSum {
@@ -41,11 +65,14 @@ pub fn exact(
   alternative: Alternative,
   edit budget: Budget,
 ) -> Ratio {
+  claim if succeeds and are_ranks(ranks) { is_p_value(result, ranks, first_size, alternative) }
+
   // Choosing either sample settles the other, and the smaller one has the smaller table.
   is_first_chosen = 2 * first_size <= ranks.size
   chosen = if is_first_chosen { ranks[..first_size] } else { ranks[first_size..] }
   total = total_of(chosen, ranks.size)
-  milder = total.milder(if is_first_chosen { alternative } else { alternative.reversed() })
+  direction = if is_first_chosen { alternative } else { alternative.reversed() }
+  milder = total.milder(direction)
 
   var binomials = Binomials()
   all = binomials.choose(ranks.size, chosen.size, edit budget)
@@ -53,13 +80,39 @@ pub fn exact(
   // Each value scores its rank and a bonus that's more than any rank total, so a subset's score
   // says both how many values it has and what their ranks add up to.
   bonus = total.highest + 1
-  blocks = ranking.ties_of(ranks).map(tie => Block { score: bonus + tie.rank, size: tie.size })
+  blocks = subsets.blocks_of_ranks(ranks, bonus)
   bonuses = bonus * chosen.size
   scores = Span { lowest: bonuses + milder.lowest, highest: bonuses + milder.highest }
 
+  proof if are_ranks(ranks) {
+    scores.order_is_ignored(distribution.scores_of(blocks), raised(ranks, bonus))
+    lists_every_sample(ranks, chosen.size, 2 * ranks.size)
+    if milder.lowest <= milder.highest {
+      bonus_selects_size(ranks, chosen.size, 2 * ranks.size, bonus, milder.lowest, milder.highest)
+    }
+
+    prove scores.subsets(distribution.scores_of(blocks))
+      == within(sample_totals(ranks, chosen.size), milder.lowest, milder.highest)
+    total.the_rest_are_extreme(sample_totals(ranks, chosen.size), direction, milder)
+  }
+
   // Subsets that are smaller than the smaller sample are also fewer, so no count is above `all`.
   count = subsets.count(blocks, scores, all.bit_length(), edit binomials, edit budget)
-  tails.ratio_without(count, all)
+  ratio = tails.ratio_without(count, all)
+  proof if are_ranks(ranks) {
+    prove tails.is_p_value(
+      ratio,
+      sample_totals(ranks, chosen.size),
+      total.observed,
+      total.mean,
+      direction,
+    )
+    if not is_first_chosen {
+      either_sample_will_do(ratio, ranks, first_size, total, alternative)
+    }
+  }
+
+  ratio
 }
 
 fn approximate(ranks: [Int], first_size: Size, alternative: Alternative) -> F64 {

@@ -19,7 +19,7 @@ pub table Alternative.reversed(self) -> Alternative {
 pub data Total { observed: Int, mean: Int, highest: Int }
   where 0 <= observed <= highest and 0 <= mean <= highest
 
-spec fn is_as_extreme(total: Int, observed: Int, mean: Int, alternative: Alternative) -> Bool {
+pub spec fn is_as_extreme(total: Int, observed: Int, mean: Int, alternative: Alternative) -> Bool {
   match alternative {
     :less => total <= observed
     :greater => total >= observed

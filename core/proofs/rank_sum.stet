@@ -1,0 +1,107 @@
+// The lemmas about choosing a sample from the ranks.
+
+part of rank_sum
+
+proof fn lists_every_sample(ranks: [Int], size: Int, top_rank: Int) {
+  require every rank in ranks { 0 <= rank <= top_rank }
+  claim sample_totals(ranks, size).size == binomial(ranks.size, size)
+  claim every total in sample_totals(ranks, size) { 0 <= total <= size * top_rank }
+
+  if ranks.size > 0 {
+    lists_every_sample(ranks[..ranks.size - 1], size, top_rank)
+    lists_every_sample(ranks[..ranks.size - 1], size - 1, top_rank)
+  }
+}
+
+// With a large enough bonus, only subsets of this size have scores in the span.
+proof fn bonus_selects_size(
+  ranks: [Int],
+  size: Int,
+  top_rank: Int,
+  bonus: Int,
+  lowest: Int,
+  highest: Int,
+) {
+  require top_rank >= 0, every rank in ranks { 0 <= rank <= top_rank }
+  require bonus > 0, size * top_rank - bonus < lowest <= highest < bonus
+  claim within(sample_totals(ranks, size), lowest, highest)
+    == subsets_up_to(raised(ranks, bonus), bonus * size + highest)
+      - subsets_up_to(raised(ranks, bonus), bonus * size + lowest - 1)
+
+  if ranks.last() is some(last) {
+    rest = ranks[..ranks.size - 1]
+    prove raised(ranks, bonus) == raised(rest, bonus) + [last + bonus]
+    bonus_selects_size(rest, size, top_rank, bonus, lowest, highest)
+    bonus_selects_size(rest, size - 1, top_rank, bonus, lowest - last, highest - last)
+    arrangements.raised_within(sample_totals(rest, size - 1), last, lowest, highest)
+  }
+}
+
+proof fn either_sample_will_do(
+  ratio: Ratio,
+  ranks: [Int],
+  first_size: Int,
+  second: Total,
+  alternative: Alternative,
+) {
+  require are_ranks(ranks), 0 <= first_size <= ranks.size
+  require second.observed == ranks[first_size..].sum()
+  require second.mean == (ranks.size - first_size) * (ranks.size + 1)
+  require tails.is_p_value(
+    ratio,
+    sample_totals(ranks, ranks.size - first_size),
+    second.observed,
+    second.mean,
+    alternative.reversed(),
+  )
+  claim is_p_value(ratio, ranks, first_size, alternative)
+
+  observed = ranks[..first_size].sum()
+  mean = first_size * (ranks.size + 1)
+  prove second.observed == ranks.sum() - observed and second.mean == ranks.sum() - mean
+  other_sample_mirrors(ranks, first_size, observed, mean, alternative)
+  lists_every_sample(ranks, first_size, 2 * ranks.size)
+  lists_every_sample(ranks, ranks.size - first_size, 2 * ranks.size)
+  symmetry(ranks.size, first_size)
+}
+
+// The ranks that a sample leaves out are extreme in one direction just when it is in the other.
+proof fn other_sample_mirrors(
+  ranks: [Int],
+  size: Int,
+  observed: Int,
+  mean: Int,
+  alternative: Alternative,
+) {
+  claim count_extreme(sample_totals(ranks, size), observed, mean, alternative) == count_extreme(
+    sample_totals(ranks, ranks.size - size),
+    ranks.sum() - observed,
+    ranks.sum() - mean,
+    alternative.reversed(),
+  )
+
+  if ranks.last() is some(last) {
+    rest = ranks[..ranks.size - 1]
+    other_sample_mirrors(rest, size, observed, mean, alternative)
+    other_sample_mirrors(rest, size - 1, observed - last, mean - last, alternative)
+    raised_extreme(sample_totals(rest, size - 1), last, observed, mean, alternative)
+    raised_extreme(
+      sample_totals(rest, rest.size - size),
+      last,
+      ranks.sum() - observed,
+      ranks.sum() - mean,
+      alternative.reversed(),
+    )
+  }
+}
+
+proof fn raised_extreme(
+  totals: [Int],
+  amount: Int,
+  observed: Int,
+  mean: Int,
+  alternative: Alternative,
+) {
+  claim count_extreme(raised(totals, amount), observed, mean, alternative)
+    == count_extreme(totals, observed - amount, mean - amount, alternative)
+}
