@@ -13,6 +13,7 @@ import ./core/rank_sum as two_samples
 import ./core/ranking
 import ./core/signed_rank as paired
 import ./core/tails
+import ./core/work { Budget }
 
 pub type Alternative = tails.Alternative
 pub type KruskalWallis = many_samples.KruskalWallis
@@ -50,6 +51,16 @@ pub fn rank_sum<T>(
   alternative: Alternative = :two_sided,
   work_limit: Size = default_work_limit,
 ) -> RankSum fails Problem {
+  // The count gets the caller's whole limit, and only the meter's refusal makes it approximate.
+  claim before Budget.new(limit) { limit == work_limit }
+  claim if succeeds and not result.p_value.is_exact() { Budget.foresee failed _ }
+
+  // proved.stet spells this out in terms of the values.
+  spec their_ranks = ranking.ranks_by(first + second, at_most)
+  claim if succeeds and ranking.is_order(first + second, at_most) {
+    result.is_right_for(their_ranks, first.size, alternative)
+  }
+
   if first.is_empty() { fail :empty_sample(0) }
   if second.is_empty() { fail :empty_sample(1) }
 
@@ -57,6 +68,8 @@ pub fn rank_sum<T>(
   for value in first { pool.push(value) }
   for value in second { pool.push(value) }
   ranks = ranking.ranks(pool, (a, b) => at_most(a, b)) catch _ { fail :not_an_order }
+  prove identical(pool, first + second)
+  prove if ranking.is_order(first + second, at_most) { ranks == their_ranks }
   two_samples.of_ranks(ranks, first.size, alternative, work_limit)
 }
 
@@ -70,6 +83,15 @@ pub fn signed_rank<N: Number>(
   alternative: Alternative = :two_sided,
   work_limit: Size = default_work_limit,
 ) -> SignedRank fails Problem {
+  claim before Budget.new(limit) { limit == work_limit }
+  claim if succeeds and not result.p_value.is_exact() { Budget.foresee failed _ }
+
+  spec positive = differences.filter(d => d > 0)
+  spec nonzero = positive + differences.filter(d => d < 0)
+  spec is_order = ranking.is_order(nonzero, (a, b) => paired.magnitude_at_most(a, b))
+  spec their_ranks = ranking.ranks_by(nonzero, (a, b) => paired.magnitude_at_most(a, b))
+  claim if succeeds and is_order { result.is_right_for(their_ranks, positive.size, alternative) }
+
   if differences.is_empty() { fail :empty_sample(0) }
   if differences.find_where(d => not (d <= d)) is some(at) { fail :not_a_number(at) }
 
@@ -79,6 +101,7 @@ pub fn signed_rank<N: Number>(
     panic("magnitudes are in order, once there's no NaN")
   }
 
+  prove if is_order { ranks == their_ranks }
   paired.of_ranks(ranks, gains.size, differences.size - pool.size, alternative, work_limit)
 }
 
@@ -89,6 +112,9 @@ pub fn kruskal_wallis<T>(
   at_most: fn(T, T) -> Bool,
   work_limit: Size = default_work_limit,
 ) -> KruskalWallis fails Problem {
+  claim before Budget.new(limit) { limit == work_limit }
+  claim if succeeds and not result.p_value.is_exact() { Budget.foresee failed _ }
+
   if samples.size < 2 { fail :too_few_samples }
   if samples.find_where(sample => sample.is_empty()) is some(at) { fail :empty_sample(at) }
 

@@ -30,6 +30,7 @@ pub fn KruskalWallis.matchup(self, first: Int, second: Int) -> Matchup {
 // The ranks are those of one group after another, and `sizes` says how many each group has.
 pub fn of_ranks(ranks: [Int], sizes: [Int], work_limit: Size) -> KruskalWallis {
   require sizes.size >= 2, sizes.all(size => size > 0), sizes.sum() == ranks.size
+  claim result.p_value.is_exact() or Budget.foresee failed _
 
   var groups = List<List<Int>>(), start = 0
   for size in sizes {

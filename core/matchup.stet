@@ -3,6 +3,12 @@
 // The pairs in which the first side had the higher value, the same value and the lower value.
 pub data Matchup { wins: Int, ties: Int, losses: Int } where wins >= 0 and ties >= 0 and losses >= 0
 
+pub spec fn Matchup.is_between(self, first: [Int], second: [Int]) -> Bool {
+  @wins == first.sum(a => second.count(b => b < a))
+    and @ties == first.sum(a => second.count(b => b == a))
+    and @losses == first.sum(a => second.count(b => b > a))
+}
+
 // Sets each rank of `first` against each rank of `second`.
 pub fn between(first: [Int], second: [Int]) -> Matchup {
   claim result.wins == first.sum(a => second.count(b => b < a))

@@ -34,6 +34,22 @@ pub spec fn is_p_value(
     )
 }
 
+// The matchup is that of these ranks, and so is the p-value if it's exact.
+pub spec fn RankSum.is_right_for(
+  self,
+  ranks: [Int],
+  first_size: Int,
+  alternative: Alternative,
+) -> Bool {
+  0 <= first_size <= ranks.size
+    and @matchup.is_between(ranks[..first_size], ranks[first_size..])
+    and if are_ranks(ranks) and @p_value is :exact(ratio) {
+      is_p_value(ratio, ranks, first_size, alternative)
+    } else {
+      true
+    }
+}
+
 // The first `first_size` ranks are the first sample's, and the rest are the second's.
 pub fn of_ranks(
   ranks: [Int],
@@ -42,9 +58,8 @@ pub fn of_ranks(
   work_limit: Size,
 ) -> RankSum {
   require 0 < first_size < ranks.size
-  claim if are_ranks(ranks) and result.p_value is :exact(ratio) {
-    is_p_value(ratio, ranks, first_size, alternative)
-  }
+  claim result.is_right_for(ranks, first_size, alternative)
+  claim result.p_value.is_exact() or Budget.foresee failed _
 
   pairs = matchup.between(ranks[..first_size], ranks[first_size..])
   RankSum {

@@ -18,9 +18,7 @@ type Entry<T> { value: read T, origin: Int }
 // Returns the doubled rank of each value, in the order that the values were given.
 pub fn ranks<T>(values: [T], at_most: fn(T, T) -> Bool) -> List<Int> fails NotAnOrder {
   claim if succeeds { result.size == values.size }
-  claim if is_order(values, at_most) {
-    succeeds and every i, value in values { result[i] == doubled_rank(values, value, at_most) }
-  }
+  claim if is_order(values, at_most) { succeeds and result == ranks_by(values, at_most) }
 
   // This finds every NaN, which a strict comparison couldn't tell from a tie.
   if values.any(value => not at_most(value, value)) { fail NotAnOrder {} }
@@ -137,7 +135,11 @@ spec fn doubled_rank<T: Exact>(values: [T], value: T, at_most: fn(T, T) -> Bool)
     + values.count(other => at_most(other, value))
 }
 
-spec fn is_order<T: Exact>(values: [T], at_most: fn(T, T) -> Bool) -> Bool {
+pub spec fn ranks_by<T: Exact>(values: [T], at_most: fn(T, T) -> Bool) -> [Int] {
+  values.map(value => doubled_rank(values, value, at_most))
+}
+
+pub spec fn is_order<T: Exact>(values: [T], at_most: fn(T, T) -> Bool) -> Bool {
   (every a in values {
     every b in values { at_most(a, b) or at_most(b, a) }
   })

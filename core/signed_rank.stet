@@ -15,6 +15,22 @@ import ./work { Budget, allocation_steps }
 // `statistic` is the total of the positive differences' ranks.
 pub data SignedRank { p_value: PValue, matchup: Matchup, statistic: F64 }
 
+// If the p-value is exact, it counts every choice of signs for these ranks, and those whose
+// positive total is at least as extreme as that of the first `wins`.
+pub spec fn SignedRank.is_right_for(
+  self,
+  ranks: [Int],
+  wins: Int,
+  alternative: Alternative,
+) -> Bool {
+  0 <= wins <= ranks.size
+    and if are_ranks(ranks) and @p_value is :exact(ratio) {
+      is_p_value(ratio, subset_totals(ranks), ranks[..wins].sum(), ranks.sum() / 2, alternative)
+    } else {
+      true
+    }
+}
+
 // Says whether |a| <= |b|. It negates neither, since the lowest Int has no opposite.
 pub fn magnitude_at_most<N: Number>(a: N, b: N) -> Bool {
   if a < 0 {
@@ -35,9 +51,8 @@ pub fn of_ranks(
   work_limit: Size,
 ) -> SignedRank {
   require wins <= ranks.size
-  claim if are_ranks(ranks) and result.p_value is :exact(ratio) {
-    is_p_value(ratio, subset_totals(ranks), ranks[..wins].sum(), ranks.sum() / 2, alternative)
-  }
+  claim result.is_right_for(ranks, wins, alternative)
+  claim result.p_value.is_exact() or Budget.foresee failed _
 
   highest = ranks.size * (ranks.size + 1)
   total = Total { observed: ranks[..wins].sum(), mean: highest / 2, highest }

@@ -69,3 +69,13 @@ test "what can't be ranked is refused" {
   expect signed_rank(List<Int>()) fails :empty_sample(0)
   expect signed_rank([1.0, F64.nan()]) fails :not_a_number(1)
 }
+
+// The prover can't read `magnitude_at_most` on floats, so proved.stet has no claim about these.
+test "any floats are accepted, unless one is a NaN" (drawn: List<F64>, place: u8) {
+  var differences = drawn.filter(d => not d.is_nan()) + [1.0]
+  expect signed_rank(differences).matchup.pairs() == differences.size
+
+  at = Int(place) % (differences.size + 1)
+  differences.insert(at, F64.nan())
+  expect signed_rank(differences) fails :not_a_number(at)
+}
