@@ -5,7 +5,6 @@ import ./core/arrangements { sample_totals, subset_totals }
 import ./core/ranking
 import ./core/signed_rank
 import ./core/tails { is_p_value }
-import ./core/work { Budget }
 import ./ranktests { Alternative, KruskalWallis, Problem, RankSum, SignedRank }
 
 // The first and last places that a value could take add up to twice their average.
