@@ -7,6 +7,10 @@ import ./arrangements
 // add up to `total`.
 pub spec data Group { size: Int, room: Int, total: Int }
 
+pub spec fn empty_groups(sizes: [Int]) -> [Group] {
+  sizes.map(size => Group { size, room: size, total: 0 })
+}
+
 // A deal passes this bar if its score reaches `threshold`.
 pub spec data Bar { multiple: Int, threshold: Int }
 
@@ -17,6 +21,17 @@ pub spec fn score(groups: [Group], multiple: Int) -> Int {
 
 pub spec fn Group.score(self, multiple: Int) -> Int {
   if @size > 0 { multiple / @size * (@total * @total) } else { 0 }
+}
+
+// The bar that a deal passes just when its H is at least that of these groups.
+pub spec fn bar_of(observed: [Group]) -> Bar {
+  multiple = product(observed.map(group => group.size))
+  Bar { multiple, threshold: score(observed, multiple) }
+}
+
+pub spec fn product(sizes: [Int]) -> Int {
+  last = sizes.last() else return 1
+  product(sizes[..sizes.size - 1]) * last
 }
 
 pub spec fn passes(groups: [Group], bar: Bar) -> Bool {

@@ -1,9 +1,14 @@
 // The dynamic program behind the Kruskal-Wallis test. It deals the ranks out to the groups, one tie
 // at a time, and counts the deals that lead to each combination of rank totals.
 
-import big { Nat }
-import ./binomials { Binomials }
-import ./ranking { Tie }
+part proofs/deals
+
+import big { Nat, limbs_value }
+import ./arrangements { repeated }
+import ./binomials { Binomials, multinomial }
+import ./dealing { Bar, Group, empty_groups, passes, passing_deals }
+import ./ranking { Tie, ranks_in }
+import ./sharing { Round, first_shares, followed_by, one_longer }
 import ./words
 import ./work { Budget, allocation_steps, list_words }
 
@@ -17,10 +22,14 @@ pub data Hand { size: Int, room: Int, total: Int }
 
 Hand is Ordered
 
+pub spec fn Hand.group(self) -> Group { Group { size: @size, room: @room, total: @total } }
+pub spec fn groups_of(hands: [Hand]) -> [Group] { hands.map(hand => hand.group()) }
+
 // A state has a hand for each group. They're kept sorted, so states that differ only by swapping
 // groups of one size share an entry. Each state's value is where its `width` words start in
 // `counts`.
 type Table { states: Map<List<Hand>, Int> = Map(), counts: List<u64> = [], width: Size }
+  claim are_apart(@states.entry_list(), @counts.size, @width)
 
 // How many of one tie's values go to each hand, and the number of ways to choose them.
 type Split { shares: List<Int>, ways: Nat }
@@ -30,41 +39,81 @@ pub data Tally { accepted: Nat, all: Nat }
 
 // Counts the ways to deal the tied ranks into groups of these sizes, and those whose full hands
 // pass `accepts`. That mustn't depend on the hands' order, and each call of it costs
-// `accept_steps`.
+// `accept_steps`. The proof is for an `accepts` that tests the hands against `bar`.
 pub fn count(
   take ties: List<Tie>,
   sizes: [Int],
   accepts: fn([Hand]) -> Bool,
   accept_steps: i128,
   edit budget: Budget,
+  bar: ProofOnly<Bar>,
 ) -> Tally {
   require not ties.is_empty(), ties.sum(tie => tie.size) == sizes.sum()
+  proved require sizes.size > 0, every size in sizes { size >= 0 }
+  spec tests_bar = every hands: List<Hand> {
+    if accepts(hands) returns answer { answer == passes(groups_of(hands), bar) }
+  }
+
+  spec passing = passing_deals(empty_groups(sizes), ranks_in(old ties), bar)
+  claim if succeeds { result.all.value() == multinomial(sizes) }
+  claim if succeeds and tests_bar { result.accepted.value() == passing }
 
   rising_sizes = sizes.sorted()
   var binomials = Binomials()
   all = binomials.deal(rising_sizes, edit budget)
+  proof order_of_sizes_is_ignored(rising_sizes, sizes)
 
   // The last tie can only fill what room is left, so the largest is cheapest there.
   last = ties.remove(ties.find_max_by(tie => tie.size) else panic("there is a tie"))
 
   // Every partial deal can be finished, so no count is above `all`.
   var table = Table { width: all.limbs.size }
-  table.add(rising_sizes.map(size => Hand { size, room: size, total: 0 }), [1], [1])
+  spec ranks = still_to_deal(ties, last)
+  undealt = rising_sizes.map(size => Hand { size, room: size, total: 0 })
+  proof first_state(undealt, rising_sizes, sizes, ties, last, old ties, bar)
+  table.add(undealt, [1], [1], proof_only(ranks), bar)
 
   growing = ties_that_fit(ties, rising_sizes[rising_sizes.size - 1])
   for done, tie in ties {
+    invariant table.is_for(rising_sizes, still_to_deal(ties[done..], last).size)
+    invariant table.passing(still_to_deal(ties[done..], last), bar) == passing
+
     // While the largest group has room for every tie so far, the table can't shrink.
     budget.foresee(i128(growing - done) * table.states.size * move_steps(sizes.size))
 
-    table =
-      table.after(tie, splits(tie.size, rising_sizes, edit binomials, edit budget), edit budget)
+    spec later = still_to_deal(ties[done + 1..], last)
+    prove still_to_deal(ties[done..], last) == later + repeated(tie.rank, tie.size)
+    ways = splits(tie.size, rising_sizes, edit binomials, edit budget)
+    table = table.after(tie, ways, edit budget, proof_only(rising_sizes), proof_only(later), bar)
   }
 
+  spec last_ranks = repeated(last.rank, last.size)
+  prove table.is_for(rising_sizes, last.size) and table.passing(last_ranks, bar) == passing
+  spec var done = 0
   var accepted = Nat.zero(), full = List<Hand>()
   for hands, start in table.states {
+    invariant 0 <= done <= table.states.size
+    invariant if tests_bar {
+      accepted.value() == table.first_passing(done, last_ranks, bar)
+    }
+
+    prove done < table.states.size
+      and identical(table.states.entry_list()[done].key, hands)
+      and table.states.entry_list()[done].value == start
+    prove is_state(hands, rising_sizes, last.size)
+    prove table.first_passing(done + 1, last_ranks, bar)
+      == table.first_passing(done, last_ranks, bar)
+        + count_from(table.counts, start, table.width) * passing_from(hands, last_ranks, bar)
+    spec done += 1
     budget.spend(accept_steps + sizes.size)
     full.clear()
-    for hand in hands { full.push(hand.taking(hand.room, last.rank)) }
+    for i, hand in hands {
+      invariant is_filled(full, hands[..i], last.rank)
+
+      full.push(hand.taking(hand.room, last.rank))
+    }
+
+    proof last_state(full, hands, rising_sizes, last, bar)
     if not accepts(full) { continue }
 
     endings = binomials.deal(hands.map(hand => hand.room), edit budget)
@@ -93,17 +142,29 @@ fn splits(
   edit binomials: Binomials,
   edit budget: Budget,
 ) -> List<Split> {
+  claim if succeeds { are_splits(result, values, sizes) }
+
   var starts: List<List<Int>> = [[]], later_room = sizes.sum()
-  for size in sizes {
+  for group, size in sizes {
+    invariant starts == first_shares(values, sizes, group) and later_room == sizes[group..].sum()
+
     later_room -= size
     var longer = List<List<Int>>()
-    for start in starts {
+    for done, start in starts {
+      invariant longer == one_longer(starts[..done], values, size, later_room)
+
+      spec earlier = longer
       left = values - start.sum()
-      for share in max(left - later_room, 0)..=min(left, size) {
+      least = max(left - later_room, 0)
+      for share in least..=min(left, size) {
+        invariant longer == earlier + followed_by(start, least, share)
+
         budget.spend(4 * allocation_steps + 2 * start.size)
         budget.hold(i128(longer.size) * (list_words + sizes.size))
         longer.push(start + [share])
       }
+
+      prove longer == earlier + followed_by(start, least, min(left, size) + 1)
     }
 
     starts = longer
@@ -111,7 +172,13 @@ fn splits(
 
   // For a large tie, the counts take far more memory than the shares.
   var found = List<Split>(), held: i128 = 0
-  for shares in take starts {
+  spec all_shares = starts
+  for done, shares in take starts {
+    invariant found.size == done
+    invariant every i, split in found {
+      split.shares == all_shares[i] and split.ways.value() == multinomial(split.shares)
+    }
+
     ways = binomials.deal(shares, edit budget)
     held += 2 * list_words + shares.size + ways.limbs.size
     budget.hold(held)
@@ -121,29 +188,84 @@ fn splits(
   found
 }
 
-// Deals one more tie, in every way that there's room for.
-fn Table.after(self, tie: Tie, splits: [Split], edit budget: Budget) -> Table {
+// Deals one more tie, in every way that there's room for. The `later` ranks are still to come.
+fn Table.after(
+  self,
+  tie: Tie,
+  splits: [Split],
+  edit budget: Budget,
+  sizes: ProofOnly<List<Int>>,
+  later: ProofOnly<List<Int>>,
+  bar: ProofOnly<Bar>,
+) -> Table {
+  proved require @is_for(sizes, later.size + tie.size), are_splits(splits, tie.size, sizes)
+  claim if succeeds { result.is_for(sizes, later.size) }
+  claim if succeeds {
+    result.passing(later, bar) == @passing(later + repeated(tie.rank, tie.size), bar)
+  }
+
+  spec round = Round { rank: tie.rank, rest: later, bar }
+  spec with_tie = later + repeated(tie.rank, tie.size)
+  spec var done = 0
   var next = Table { width: @width }, dealt = List<Hand>()
   for hands, start in @states {
+    invariant 0 <= done <= @states.size and next.is_for(sizes, later.size)
+    invariant next.passing(later, bar) == @first_passing(done, with_tie, bar)
+
+    prove done < @states.size
+      and identical(@states.entry_list()[done].key, hands)
+      and @states.entry_list()[done].value == start
+    prove is_state(hands, sizes, later.size + tie.size)
+    proof splits_deal_the_tie(hands, sizes, splits, tie.size, round)
+    spec earlier = next.passing(later, bar)
     budget.spend(i128(splits.size) * hands.size)
-    for split in splits {
+    for tried, split in splits {
+      invariant next.is_for(sizes, later.size)
+      invariant next.passing(later, bar)
+        == earlier + count_from(@counts, start, @width) * by_splits(hands, splits[..tried], round)
+
+      proof one_more_split(hands, splits, tried, count_from(@counts, start, @width), round)
       if not has_room(hands, split.shares) { continue }
 
       budget.spend(move_steps(hands.size) + i128(@width) * (split.ways.limbs.size + 4))
-      dealt.clear()
-      for i, hand in hands { dealt.push(hand.taking(split.shares[i], tie.rank)) }
-      dealt.sort()
-      next.add(dealt, @count(start), split.ways.limbs)
+      deal_shares(edit dealt, hands, split.shares, tie.rank)
+      proof next_state(dealt, hands, split.shares, sizes, round)
+      next.add(dealt, @count(start), split.ways.limbs, later, bar)
       budget.hold(i128(next.states.size) * (2 * list_words + 3 * hands.size + @width))
     }
+
+    spec done += 1
   }
 
   next
 }
 
+// Sets `dealt` to the state in which each hand has taken its share of a tie.
+inline fn deal_shares(edit dealt: List<Hand>, hands: [Hand], shares: [Int], rank: Int) {
+  claim is_permutation(groups_of(dealt), sharing.with_shares(groups_of(hands), shares, rank))
+  claim is_rising(dealt.map(hand => hand.size))
+
+  dealt.clear()
+  for i, hand in hands {
+    invariant dealt.size == i and i <= shares.size
+    invariant every done in 0..i {
+      dealt[done].group() == hands[done].group().taking(shares[done], rank)
+    }
+
+    dealt.push(hand.taking(shares[i], rank))
+  }
+
+  spec unsorted = dealt
+  prove groups_of(dealt) == sharing.with_shares(groups_of(hands), shares, rank)
+  dealt.sort()
+  proof permutation_map(dealt, unsorted, hand => hand.group())
+}
+
 fn move_steps(groups: Size) -> i128 { lookup_steps + i128(groups) * hand_steps }
 
 fn has_room(hands: [Hand], shares: [Int]) -> Bool {
+  claim if shares.size == hands.size { result == are_within(shares, hands) }
+
   for i, hand in hands {
     if shares[i] > hand.room { return false }
   }
@@ -156,10 +278,42 @@ fn Hand.taking(self, share: Int, rank: Int) -> Hand {
 }
 
 // Adds `count` times `ways` to a state's count.
-fn Table.add(edit self, hands: List<Hand>, count: [u64], ways: [u64]) {
+fn Table.add(
+  edit self,
+  hands: List<Hand>,
+  count: [u64],
+  ways: [u64],
+  later: ProofOnly<List<Int>>,
+  bar: ProofOnly<Bar>,
+) {
+  spec added = limbs_value(count) * limbs_value(ways)
+  claim @passing(later, bar)
+    == (old self).passing(later, bar) + added * passing_from(hands, later, bar)
+  claim every state, _ in @states { state == hands or (old @states).has(state) }
+
   start = @states.get_or_insert(hands, @counts.size)
   if start == @counts.size { @counts.grow_by(@width, 0) }
+  spec grown = @counts
+  spec entries = @states.entry_list()
+  proof zeros_add_nothing(
+    (old @states).entry_list(),
+    entries,
+    old @counts,
+    grown,
+    @width,
+    later,
+    bar,
+  )
+
   words.add_product(edit @counts[start..start + @width], count, ways)
+  spec at = entries.find_where(entry => entry.key == hands) else 0
+  prove 0 <= at < entries.size and entries[at].key == hands and entries[at].value == start
+  prove count_from(@counts, start, @width) == count_from(grown, start, @width) + added
+  proof one_count_changes(entries, at, grown, @counts, @width, added, later, bar)
 }
 
-fn Table.count(self, start: Int) -> [u64] { @counts[start..start + @width] }
+fn Table.count(self, start: Int) -> [u64] {
+  claim limbs_value(result) == count_from(@counts, start, @width)
+
+  @counts[start..start + @width]
+}

@@ -9,6 +9,9 @@ fn ties_in_runs(size: Size, run: Int) -> List<Tie> {
   ranking.ties_of(ranking.ranks(List.filled_by(size, i => i / run), (a, b) => a <= b))
 }
 
+// Only the proofs read a bar.
+fn any_bar() -> ProofOnly<Bar> { proof_only(Bar { multiple: 0, threshold: 0 }) }
+
 // Returns the tally, and the steps that it took.
 fn metered(
   sizes: [Int],
@@ -17,7 +20,7 @@ fn metered(
   limit: Size = 1 << 40,
 ) -> (Tally, Int) {
   var budget = Budget(limit)
-  tally = count(ties_in_runs(sizes.sum(), run), sizes, accepts, 1, edit budget)
+  tally = count(ties_in_runs(sizes.sum(), run), sizes, accepts, 1, edit budget, any_bar())
   (tally, limit - budget.left)
 }
 
@@ -47,9 +50,14 @@ test "it gives up only if the work doesn't fit" (drawn: Sizes, run: Few) {
 
 test "a hopeless count gives up long before its budget is spent" {
   var budget = Budget(100_000_000)
-  expect count(ties_in_runs(1500, 1), [500, 500, 500], _ => true, 1, edit budget) fails OverLimit {
-    ..,
-  }
+  expect count(
+    ties_in_runs(1500, 1),
+    [500, 500, 500],
+    _ => true,
+    1,
+    edit budget,
+    any_bar(),
+  ) fails OverLimit { .. }
 
   expect budget.left > 90_000_000
 }
@@ -58,10 +66,18 @@ test "the memory of a table's states and counts is paid for" {
   sizes = [20, 21, 22]
   var binomials = Binomials(), earlier = Budget(1 << 40), budget = Budget(1 << 40)
   var table = Table { width: 3 }
-  table.add(sizes.map(size => Hand { size, room: size, total: 0 }), [1], [1])
+  bar = any_bar()
+  table.add(sizes.map(size => Hand { size, room: size, total: 0 }), [1], [1], proof_only([]), bar)
 
   tie = Tie { rank: 21, size: 20 }
-  next = table.after(tie, splits(tie.size, sizes, edit binomials, edit earlier), edit budget)
+  next = table.after(
+    tie,
+    splits(tie.size, sizes, edit binomials, edit earlier),
+    edit budget,
+    proof_only([]),
+    proof_only([]),
+    bar,
+  )
   expect next.states.size == 231
   expect budget.most_held >= next.states.size * (list_words + 3 * sizes.size) + next.counts.size
 }

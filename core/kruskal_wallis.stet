@@ -2,7 +2,8 @@
 
 import big { Nat }
 import ./chi_squared
-import ./deals { Hand }
+import ./dealing { bar_of }
+import ./deals { Hand, groups_of }
 import ./matchup { Matchup }
 import ./p_value { PValue, Ratio }
 import ./rank_sum
@@ -68,6 +69,8 @@ fn statistic_of(hands: [Hand], ranks: [Int]) -> F64 {
 
 // Counts the deals whose H is at least the observed one.
 fn exact(observed: [Hand], ranks: [Int], edit budget: Budget) -> Ratio {
+  proved require observed.size >= 2, every hand in observed { hand.size > 0 }
+
   // With two groups, H grows with one total's distance from its mean, which is quicker to count.
   if observed.size == 2 {
     return rank_sum.exact(ranks, observed[0].size, :two_sided, edit budget)
@@ -83,6 +86,7 @@ fn exact(observed: [Hand], ranks: [Int], edit budget: Budget) -> Ratio {
     hands => scale.score(hands).compare(threshold) >= 0,
     scale.steps,
     edit budget,
+    proof_only(bar_of(groups_of(observed))),
   )
 
   // allow(slow-guard): it compares two counts, once for each test.

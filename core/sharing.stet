@@ -402,13 +402,14 @@ proof fn only_these_shares(
 // Says whether the first n groups can take these shares, and leave what the others can hold.
 spec fn is_start(start: [Int], values: Int, sizes: [Int], n: Int) -> Bool {
   start.size == n
+    and start.all(share => share >= 0)
     and 0 <= start.sum() <= values
     and (n == 0 or n < sizes.size or start.sum() == values)
 }
 
 proof fn followers_add_one_share(start: [Int], from: Int, to: Int) {
   claim every longer in followed_by(start, from, to) {
-    longer.size == start.size + 1 and from <= longer.sum() - start.sum() < to
+    longer.last() is some(share) and longer == start + [share] and from <= share < to
   }
 
   decreases max(to - from, 0)
@@ -512,7 +513,10 @@ pub proof fn tie_at_once(groups: [Group], sizes: [Int], values: Int, round: Roun
   require fit_in(groups, sizes), sizes.size > 0, values >= 0
 
   spec all_shares = first_shares(values, sizes, sizes.size)
-  claim every shares in all_shares { shares.size == sizes.size and shares.sum() == values }
+  claim every shares in all_shares {
+    shares.size == sizes.size and shares.sum() == values and shares.all(share => share >= 0)
+  }
+
   claim all_shares.sum(shares => deals_with(groups, shares, round))
     == passing_deals(groups, round.rest + repeated(round.rank, values), round.bar)
 
