@@ -2,6 +2,7 @@
 // that it's called with, and these are integers in their usual order.
 
 import ./core/arrangements { sample_totals, subset_totals }
+import ./core/kruskal_wallis
 import ./core/ranking
 import ./core/signed_rank
 import ./core/tails { is_p_value }
@@ -105,6 +106,9 @@ pub fn signed_rank_of_integers(
 
 pub fn kruskal_wallis_of_integers(samples: [List<Int>], work_limit: Size) -> KruskalWallis
     fails Problem {
+  spec pool = samples.flat_map(sample => sample)
+  spec sizes = samples.map(sample => sample.size)
+
   // Only too few samples or an empty one is refused.
   claim if samples.size < 2 {
     fails :too_few_samples
@@ -114,7 +118,17 @@ pub fn kruskal_wallis_of_integers(samples: [List<Int>], work_limit: Size) -> Kru
     succeeds
   }
 
-  ranktests.kruskal_wallis(samples, (a, b) => a <= b, work_limit)
+  // An exact p-value counts every deal of the ranks, and those whose H is as high.
+  claim if succeeds and result.p_value is :exact(ratio) {
+    kruskal_wallis.is_p_value(ratio, ranks_of(pool), sizes)
+  }
+
+  prove ranking.ranks_by(pool, (a, b) => a <= b) == ranks_of(pool)
+  proof ranks_add_up(pool)
+  prove ranking.is_order(pool, (a, b) => a <= b)
+  found = ranktests.kruskal_wallis(samples, (a, b) => a <= b, work_limit)
+  prove found.is_right_for(ranks_of(pool), sizes)
+  found
 }
 
 pub fn kruskal_wallis_of_floats(samples: [List<F64>], work_limit: Size) -> KruskalWallis

@@ -115,6 +115,12 @@ pub fn kruskal_wallis<T>(
   claim before Budget.new(limit) { limit == work_limit }
   claim if succeeds and not result.p_value.is_exact() { Budget.foresee failed _ }
 
+  spec values = samples.flat_map(sample => sample)
+  spec their_ranks = ranking.ranks_by(values, at_most)
+  claim if succeeds and ranking.is_order(values, at_most) {
+    result.is_right_for(their_ranks, samples.map(sample => sample.size))
+  }
+
   if samples.size < 2 { fail :too_few_samples }
   if samples.find_where(sample => sample.is_empty()) is some(at) { fail :empty_sample(at) }
 
@@ -124,5 +130,7 @@ pub fn kruskal_wallis<T>(
   }
 
   ranks = ranking.ranks(pool, (a, b) => at_most(a, b)) catch _ { fail :not_an_order }
+  prove identical(pool, values)
+  prove if ranking.is_order(values, at_most) { ranks == their_ranks }
   many_samples.of_ranks(ranks, samples.map(sample => sample.size), work_limit)
 }

@@ -1,6 +1,7 @@
 // What the Kruskal-Wallis test's exact count is a count of, and facts about it. It's only for the
 // proofs, and none of it is compiled.
 
+import big
 import ./arrangements
 
 // A group of `size` values, partway through a deal. It has `room` for more, and its ranks so far
@@ -192,4 +193,53 @@ proof fn sums_swap(
 
 pub proof fn gifts_commute(groups: [Group], i: Int, a: Int, j: Int, b: Int) {
   claim given(given(groups, i, 1, a), j, 1, b) == given(given(groups, j, 1, b), i, 1, a)
+}
+
+pub spec fn is_common_multiple(multiple: Int, groups: [Group]) -> Bool {
+  multiple > 0 and every group in groups { group.size > 0 and multiple % group.size == 0 }
+}
+
+pub proof fn still_a_multiple(multiple: Int, size: Int, factor: Int) {
+  require multiple >= 0, size > 0, factor >= 0, multiple % size == 0 or factor == size
+  claim multiple * factor % size == 0
+
+  big.division_is_unique(
+    multiple * factor,
+    size,
+    if factor == size { multiple } else { multiple / size * factor },
+    0,
+  )
+}
+
+pub proof fn product_is_a_multiple(sizes: [Int]) {
+  require every size in sizes { size > 0 }
+  claim product(sizes) > 0 and every size in sizes { product(sizes) % size == 0 }
+
+  if sizes.last() is some(last) {
+    rest = sizes[..sizes.size - 1]
+    product_is_a_multiple(rest)
+    prove every size in sizes { product(sizes) % size == 0 } by {
+      still_a_multiple(product(rest), size, last)
+    }
+  }
+}
+
+pub proof fn any_multiple_will_do(a: [Group], b: [Group], one: Int, another: Int) {
+  require is_common_multiple(one, a), is_common_multiple(another, a)
+  require is_common_multiple(one, b), is_common_multiple(another, b)
+  claim (score(a, one) >= score(b, one)) == (score(a, another) >= score(b, another))
+
+  score_is_proportional(a, one, another)
+  score_is_proportional(b, one, another)
+}
+
+proof fn score_is_proportional(groups: [Group], one: Int, another: Int) {
+  require is_common_multiple(one, groups), is_common_multiple(another, groups)
+  claim score(groups, one) * another == score(groups, another) * one
+
+  if groups.last() is some(last) {
+    score_is_proportional(groups[..groups.size - 1], one, another)
+    prove one / last.size * another == another / last.size * one
+    prove last.score(one) * another == last.score(another) * one
+  }
 }

@@ -1,8 +1,9 @@
 // The Kruskal-Wallis test, on groups that have been ranked together.
 
 import big { Nat }
+import ./binomials { multinomial }
 import ./chi_squared
-import ./dealing { bar_of }
+import ./dealing { Group, bar_of, empty_groups, passes, passing_deals }
 import ./deals { Hand, groups_of }
 import ./matchup { Matchup }
 import ./p_value { PValue, Ratio }
@@ -28,18 +29,61 @@ pub fn KruskalWallis.matchup(self, first: Int, second: Int) -> Matchup {
   matchup.between(@groups[first], @groups[second])
 }
 
+// The groups as they were observed, if the ranks are those of one after another.
+pub spec fn observed_groups(ranks: [Int], sizes: [Int]) -> [Group] {
+  claim result.size == sizes.size and every i, size in sizes { result[i].size == size }
+
+  size = sizes.last() else return []
+  earlier = sizes[..sizes.size - 1]
+  start = earlier.sum()
+  total = if 0 <= start <= start + size <= ranks.size {
+    ranks[start..start + size].sum()
+  } else {
+    0
+  }
+
+  observed_groups(ranks, earlier) + [Group { size, room: 0, total }]
+}
+
+// Says whether a ratio counts every deal of the ranks into groups of these sizes, and those whose H
+// is at least the observed one. For two groups, it's to be the two-sided rank-sum test's.
+pub spec fn is_p_value(ratio: Ratio, ranks: [Int], sizes: [Int]) -> Bool {
+  if sizes.size == 2 {
+    return rank_sum.is_p_value(ratio, ranks, sizes[0], :two_sided)
+  }
+
+  ratio.all.value() == multinomial(sizes)
+    and ratio.extreme.value()
+      == passing_deals(empty_groups(sizes), ranks, bar_of(observed_groups(ranks, sizes)))
+}
+
+pub spec fn KruskalWallis.is_right_for(self, ranks: [Int], sizes: [Int]) -> Bool {
+  if ranking.are_ranks(ranks) and @p_value is :exact(ratio) {
+    is_p_value(ratio, ranks, sizes)
+  } else {
+    true
+  }
+}
+
 // The ranks are those of one group after another, and `sizes` says how many each group has.
 pub fn of_ranks(ranks: [Int], sizes: [Int], work_limit: Size) -> KruskalWallis {
   require sizes.size >= 2, sizes.all(size => size > 0), sizes.sum() == ranks.size
+  claim result.is_right_for(ranks, sizes)
   claim result.p_value.is_exact() or Budget.foresee failed _
 
   var groups = List<List<Int>>(), start = 0
-  for size in sizes {
+  for done, size in sizes {
+    invariant start == sizes[..done].sum()
+    invariant groups.map(group => Group { size: group.size, room: 0, total: group.sum() })
+      == observed_groups(ranks, sizes[..done])
+
     groups.push(ranks[start..start + size].sorted())
     start += size
   }
 
   hands = groups.map(group => Hand { size: group.size, room: 0, total: group.sum() })
+  prove groups_of(hands) == observed_groups(ranks, sizes)
+  prove hands.map(hand => hand.size) == sizes
   statistic = statistic_of(hands, ranks)
   KruskalWallis {
     p_value: p_value.count_or_approximate(
@@ -70,6 +114,9 @@ fn statistic_of(hands: [Hand], ranks: [Int]) -> F64 {
 // Counts the deals whose H is at least the observed one.
 fn exact(observed: [Hand], ranks: [Int], edit budget: Budget) -> Ratio {
   proved require observed.size >= 2, every hand in observed { hand.size > 0 }
+  spec their_sizes = observed.map(hand => hand.size)
+  proved require groups_of(observed) == observed_groups(ranks, their_sizes)
+  claim if succeeds and ranking.are_ranks(ranks) { is_p_value(result, ranks, their_sizes) }
 
   // With two groups, H grows with one total's distance from its mean, which is quicker to count.
   if observed.size == 2 {
@@ -80,13 +127,24 @@ fn exact(observed: [Hand], ranks: [Int], edit budget: Budget) -> Ratio {
   scale = Scale(sizes)
   budget.spend(scale.steps)
   threshold = scale.score(observed)
+  spec bar = bar_of(groups_of(observed))
+  prove every hands: List<Hand> {
+    if scale.weighs(hands) {
+      passes(groups_of(hands), bar) == (scale.exact_score(hands) >= threshold.value())
+    }
+  } by {
+    scale.keeps_order(hands, observed)
+  }
+
+  ties = ranking.ties_of(ranks)
+  proof dealing.order_of_ranks_is_ignored(empty_groups(sizes), ranking.ranks_in(ties), ranks, bar)
   tally = deals.count(
-    ranking.ties_of(ranks),
+    ties,
     sizes,
     hands => scale.score(hands).compare(threshold) >= 0,
     scale.steps,
     edit budget,
-    proof_only(bar_of(groups_of(observed))),
+    proof_only(bar),
   )
 
   // allow(slow-guard): it compares two counts, once for each test.
@@ -95,32 +153,81 @@ fn exact(observed: [Hand], ranks: [Int], edit budget: Budget) -> Ratio {
 
 // Puts deals in the order of their H, using whole numbers. Many deals have exactly the observed H,
 // and floats would round some of them to the wrong side. `steps` is the cost of one score.
-type Scale { weight_of_size: Map<Int, Nat>, steps: i128 }
+type Scale { weight_of_size: Map<Int, Nat>, steps: i128, multiple: ProofOnly<Nat> }
+  claim @multiple.value() > 0
+  claim every size, weight in @weight_of_size { is_weight(weight, size, @multiple) }
+
+spec fn is_weight(weight: Nat, size: Int, multiple: Nat) -> Bool {
+  size > 0 and multiple.value() % size == 0 and weight.value() == multiple.value() / size
+}
 
 // A size's weight is the product of the other sizes, so it's proportional to 1 / size.
 fn Scale.new(sizes: [Int]) -> Scale {
-  distinct = Set.of(sizes)
-  var product = Nat.from_u64(1)
-  for size in distinct { product = product.mul(Nat.from_u64(u64(size))) }
+  proved require every size in sizes { size > 0 }
+  claim every size, _ in result.weight_of_size { sizes.has(size) }
 
+  distinct = Set.of(sizes).keys()
+  var product = Nat.from_u64(1)
+  for done, size in distinct {
+    invariant product.value() == dealing.product(distinct[..done])
+
+    product = product.mul(Nat.from_u64(u64(size)))
+  }
+
+  proof dealing.product_is_a_multiple(distinct)
   var weight_of_size = Map<Int, Nat>()
   for size in distinct {
+    invariant every known, weight in weight_of_size {
+      sizes.has(known) and is_weight(weight, known, product)
+    }
+
     division = product.long_div_rem(Nat.from_u64(u64(size))) else panic("no group is empty")
     weight_of_size[size] = division.quotient
   }
 
   steps = i128(sizes.size) * (4 * allocation_steps + 3 * product.limbs.size)
-  Scale { weight_of_size, steps }
+  Scale { weight_of_size, steps, multiple: proof_only(product) }
 }
 
 // H rises with the sum of total^2 / size over the groups, and nothing else in it varies by deal.
 fn Scale.score(self, hands: [Hand]) -> Nat {
+  claim @weighs(hands) and result.value() == @exact_score(hands)
+
   var sum = Nat.zero()
-  for hand in hands {
+  for done, hand in hands {
+    invariant @weighs(hands[..done]) and sum.value() == @exact_score(hands[..done])
+
+    prove @exact_score(hands[..done + 1])
+      == @exact_score(hands[..done]) + hand.group().score(@multiple.value())
     total = Nat.from_u64(u64(hand.total))
     weight = @weight_of_size.get(hand.size) else panic("the scale was made for these sizes")
     sum = sum.add(weight.mul(total.mul(total)))
   }
 
   sum
+}
+
+spec fn Scale.weighs(self, hands: [Hand]) -> Bool {
+  every hand in hands { @weight_of_size.has(hand.size) }
+}
+
+spec fn Scale.exact_score(self, hands: [Hand]) -> Int {
+  dealing.score(groups_of(hands), @multiple.value())
+}
+
+proof fn Scale.keeps_order(self, hands: [Hand], observed: [Hand]) {
+  require @weighs(hands), @weighs(observed)
+  require every size, _ in @weight_of_size { observed.map(hand => hand.size).has(size) }
+  claim passes(groups_of(hands), bar_of(groups_of(observed)))
+    == (@exact_score(hands) >= @exact_score(observed))
+
+  sizes = groups_of(observed).map(group => group.size)
+  prove sizes == observed.map(hand => hand.size)
+  dealing.product_is_a_multiple(sizes)
+  dealing.any_multiple_will_do(
+    groups_of(hands),
+    groups_of(observed),
+    @multiple.value(),
+    dealing.product(sizes),
+  )
 }
