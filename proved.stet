@@ -186,11 +186,6 @@ proof fn pairs_add_up(first: [Int], second: [Int]) {
   }
 }
 
-proof fn lower_value_has_lower_rank(values: [Int], a: Int, b: Int) {
-  require values.has(a)
-  claim if a < b { doubled_rank(values, a) < doubled_rank(values, b) }
-}
-
 proof fn ranks_keep_matchups(first: [Int], second: [Int]) {
   spec mine = ranks_of(first + second)[..first.size]
   spec theirs = ranks_of(first + second)[first.size..]
@@ -202,9 +197,6 @@ proof fn ranks_keep_matchups(first: [Int], second: [Int]) {
     every j, b in second {
       (theirs[j] < mine[i]) == (b < a) and (theirs[j] > mine[i]) == (b > a)
     }
-  } by {
-    lower_value_has_lower_rank(first + second, a, b)
-    lower_value_has_lower_rank(first + second, b, a)
   }
 }
 
@@ -218,13 +210,5 @@ proof fn ranks_by_magnitude(values: [Int]) {
 
   prove every a in values {
     every b in values { signed_rank.magnitude_at_most(a, b) == (a.abs() <= b.abs()) }
-  }
-
-  prove every a in values {
-    values.count(b => signed_rank.magnitude_at_most(b, a)) == magnitudes.count(b => b <= a.abs())
-  }
-
-  prove every a in values {
-    values.count(b => not signed_rank.magnitude_at_most(a, b)) == magnitudes.count(b => b < a.abs())
   }
 }

@@ -101,7 +101,6 @@ pub fn signed_rank<N: Number>(
     panic("magnitudes are in order, once there's no NaN")
   }
 
-  prove if is_order { ranks == their_ranks }
   paired.of_ranks(ranks, gains.size, differences.size - pool.size, alternative, work_limit)
 }
 

@@ -67,7 +67,6 @@ pub proof fn tied_at_once(scores: [Int], score: Int, size: Int, most: Int, limit
   if size > 0 {
     tied_at_once(scores, score, size - 1, most, limit)
     tied_at_once(scores, score, size - 1, most - 1, limit - score)
-    prove scores + repeated(score, size) == (scores + repeated(score, size - 1)) + [score]
   } else if most < 0 {
     none_below_zero(scores, limit)
   }
@@ -119,7 +118,6 @@ proof fn any_item_can_go_last(scores: [Int], at: Int, limit: Int) {
   if at < scores.size - 1 {
     rest = scores[..scores.size - 1]
     last = scores[scores.size - 1]
-    prove scores.without(at) == rest.without(at) + [last]
     any_item_can_go_last(rest, at, limit)
     any_item_can_go_last(rest, at, limit - last)
   }
@@ -137,11 +135,6 @@ pub spec fn within(totals: [Int], lowest: Int, highest: Int) -> Int {
   totals.count(total => lowest <= total <= highest)
 }
 
-pub proof fn raised_within(totals: [Int], amount: Int, lowest: Int, highest: Int) {
-  claim within(raised(totals, amount), lowest, highest)
-    == within(totals, lowest - amount, highest - amount)
-}
-
 pub proof fn subsets_within(ranks: [Int], lowest: Int, highest: Int) {
   require lowest <= highest
   claim within(subset_totals(ranks), lowest, highest)
@@ -151,6 +144,5 @@ pub proof fn subsets_within(ranks: [Int], lowest: Int, highest: Int) {
     rest = ranks[..ranks.size - 1]
     subsets_within(rest, lowest, highest)
     subsets_within(rest, lowest - last, highest - last)
-    raised_within(subset_totals(rest), last, lowest, highest)
   }
 }

@@ -1,7 +1,6 @@
 // What the Kruskal-Wallis test's exact count is a count of, and facts about it. It's only for the
 // proofs, and none of it is compiled.
 
-import big
 import ./arrangements
 
 // A group of `size` values, partway through a deal. It has `room` for more, and its ranks so far
@@ -75,9 +74,6 @@ pub proof fn order_of_groups_is_ignored(a: [Group], b: [Group], ranks: [Int], ba
     rest = ranks[..ranks.size - 1]
     by_first_equal(a, a, last, rest, bar)
     by_first_equal(a, b, last, rest, bar)
-    permutation_sum(a, b, group => after_first_equal(a, group, last, rest, bar))
-  } else {
-    prove score(a, bar.multiple) == score(b, bar.multiple)
   }
 }
 
@@ -100,8 +96,6 @@ proof fn by_first_equal(a: [Group], b: [Group], rank: Int, rest: [Int], bar: Bar
     passing_deals(given(b, i, 1, rank), rest, bar) == after_first_equal(a, b[i], rank, rest, bar)
   } by {
     at = a.find_where(other => other == b[i]) else 0
-    prove 0 <= at < a.size and a[at] == b[i]
-    prove is_permutation(given(a, at, 1, rank), given(b, i, 1, rank))
     order_of_groups_is_ignored(given(a, at, 1, rank), given(b, i, 1, rank), rest, bar)
   }
 }
@@ -199,18 +193,6 @@ pub spec fn is_common_multiple(multiple: Int, groups: [Group]) -> Bool {
   multiple > 0 and every group in groups { group.size > 0 and multiple % group.size == 0 }
 }
 
-pub proof fn still_a_multiple(multiple: Int, size: Int, factor: Int) {
-  require multiple >= 0, size > 0, factor >= 0, multiple % size == 0 or factor == size
-  claim multiple * factor % size == 0
-
-  big.division_is_unique(
-    multiple * factor,
-    size,
-    if factor == size { multiple } else { multiple / size * factor },
-    0,
-  )
-}
-
 pub proof fn product_is_a_multiple(sizes: [Int]) {
   require every size in sizes { size > 0 }
   claim product(sizes) > 0 and every size in sizes { product(sizes) % size == 0 }
@@ -218,9 +200,6 @@ pub proof fn product_is_a_multiple(sizes: [Int]) {
   if sizes.last() is some(last) {
     rest = sizes[..sizes.size - 1]
     product_is_a_multiple(rest)
-    prove every size in sizes { product(sizes) % size == 0 } by {
-      still_a_multiple(product(rest), size, last)
-    }
   }
 }
 
@@ -229,6 +208,7 @@ pub proof fn any_multiple_will_do(a: [Group], b: [Group], one: Int, another: Int
   require is_common_multiple(one, b), is_common_multiple(another, b)
   claim (score(a, one) >= score(b, one)) == (score(a, another) >= score(b, another))
 
+  // Changing the multiple scales both scores alike.
   score_is_proportional(a, one, another)
   score_is_proportional(b, one, another)
 }

@@ -212,15 +212,10 @@ fn Table.after(
     invariant 0 <= done <= @states.size and next.is_for(sizes, later.size)
     invariant next.passing(later, bar) == @first_passing(done, with_tie, bar)
 
-    prove done < @states.size
-      and identical(@states.entry_list()[done].key, hands)
-      and @states.entry_list()[done].value == start
-    prove is_state(hands, sizes, later.size + tie.size)
     proof splits_deal_the_tie(hands, sizes, splits, tie.size, round)
     spec earlier = next.passing(later, bar)
     budget.spend(i128(splits.size) * hands.size)
     for tried, split in splits {
-      invariant next.is_for(sizes, later.size)
       invariant next.passing(later, bar)
         == earlier + count_from(@counts, start, @width) * by_splits(hands, splits[..tried], round)
 
@@ -248,17 +243,12 @@ inline fn deal_shares(edit dealt: List<Hand>, hands: [Hand], shares: [Int], rank
   dealt.clear()
   for i, hand in hands {
     invariant dealt.size == i and i <= shares.size
-    invariant every done in 0..i {
-      dealt[done].group() == hands[done].group().taking(shares[done], rank)
-    }
 
     dealt.push(hand.taking(shares[i], rank))
   }
 
-  spec unsorted = dealt
   prove groups_of(dealt) == sharing.with_shares(groups_of(hands), shares, rank)
   dealt.sort()
-  proof permutation_map(dealt, unsorted, hand => hand.group())
 }
 
 fn move_steps(groups: Size) -> i128 { lookup_steps + i128(groups) * hand_steps }
@@ -307,8 +297,6 @@ fn Table.add(
 
   words.add_product(edit @counts[start..start + @width], count, ways)
   spec at = entries.find_where(entry => entry.key == hands) else 0
-  prove 0 <= at < entries.size and entries[at].key == hands and entries[at].value == start
-  prove count_from(@counts, start, @width) == count_from(grown, start, @width) + added
   proof one_count_changes(entries, at, grown, @counts, @width, added, later, bar)
 }
 

@@ -63,13 +63,12 @@ pub fn Distribution.of(
 
   var table = Distribution { totals: [0], counts: [1], width: 1 }, items = 0
   for done, block in blocks {
+    // The table is right for the blocks so far, and each branch below shows that it stays so.
     invariant table.is_of(scores_of(blocks[..done]), highest)
-    invariant items >= 0 and table.width == min(items, max_bits) / 64 + 1
 
     spec earlier = table
     spec scores = scores_of(blocks[..done])
     spec longer = scores + repeated(block.score, block.size)
-    prove scores_of(blocks[..done + 1]) == longer
 
     // A table never shrinks, and each block copies all of it at least once.
     budget.foresee(i128(blocks.size - done) * table.size() * (entry_steps + table.width))
@@ -78,7 +77,6 @@ pub fn Distribution.of(
     width = min(items, max_bits) / 64 + 1
     if block.size == 1 {
       table = table.merged(table, block.score, highest, width, edit budget)
-      prove longer == scores + [block.score]
       prove every limit in 0..=highest { table.up_to(limit) == subsets_up_to(longer, limit) } by {
         earlier.is_right_at(scores, highest, limit - block.score)
       }
@@ -87,12 +85,10 @@ pub fn Distribution.of(
       var ways = List<Nat>()
       for taken in 0..=most {
         invariant ways.size == taken
-        invariant every k, count in ways { count.value() == binomial(block.size, k) }
 
         ways.push(binomials.choose(block.size, taken, edit budget))
       }
 
-      prove most >= block.size or highest < (most + 1) * block.score
       table = table.extended(ways, block.score, highest, width, edit budget)
       prove every limit in 0..=highest { table.up_to(limit) == subsets_up_to(longer, limit) } by {
         earlier.mixes_binomials(scores, highest, ways, block, limit)
@@ -118,7 +114,6 @@ pub fn Distribution.pairs_up_to(self, other: Distribution, limit: Int, edit budg
   budget.spend(i128(other.size()) * (entry_steps + other.width))
 
   proof big.value_of_zeros(partners)
-  proof big.value_of_zeros(pairs)
   var next = 0
   for i, total in reverse @totals {
     invariant 0 <= next <= other.totals.size and limbs_value(partners) == other.first_counts(next)
@@ -127,7 +122,6 @@ pub fn Distribution.pairs_up_to(self, other: Distribution, limit: Int, edit budg
 
     while next < other.size() and other.totals[next] <= limit - total {
       invariant 0 <= next <= other.totals.size and limbs_value(partners) == other.first_counts(next)
-      invariant next == 0 or other.totals[next - 1] <= limit - total
 
       words.add(edit partners, other.count(next))
       next += 1
@@ -198,17 +192,14 @@ fn Distribution.scaled(
 
   var counts = List<u64>.filled(size * width, 0)
   for i in 0..size {
-    invariant counts.size == size * width
     invariant every at in i * width..counts.size { counts[at] == 0 }
     invariant every done in 0..i {
       count_at(counts, width, done) == count_at(@counts, @width, done) * factor.value()
     }
 
     spec earlier = counts
-    prove 0 <= i * width <= (i + 1) * width <= counts.size
     proof big.value_of_zeros(counts[i * width..(i + 1) * width])
     words.add_product(edit counts[i * width..(i + 1) * width], @count(i), factor.limbs)
-    prove count_at(counts, width, i) == count_at(@counts, @width, i) * factor.value()
     prove every done in 0..i {
       count_at(counts, width, done) == count_at(earlier, width, done)
     } by {
@@ -261,7 +252,6 @@ fn Distribution.merged(
         == @first(i, limit) + other.first(j, limit - shift)
     }
 
-    spec earlier_totals = totals
     spec earlier_counts = counts
     spec earlier_i = i
     spec earlier_j = j
@@ -279,7 +269,6 @@ fn Distribution.merged(
     prove counts == earlier_counts + mine and mine.size <= width
     prove limbs_value(mine) == if has_mine { count_at(@counts, @width, earlier_i) } else { 0 }
     while counts.size < start + width {
-      invariant start <= counts.size <= start + width and counts[..start] == earlier_counts
       invariant limbs_value(counts[start..]) == limbs_value(mine)
 
       proof big.value_after_push(counts[start..], 0)
@@ -299,15 +288,7 @@ fn Distribution.merged(
     prove every limit in 0..=highest {
       first_up_to(totals, counts, width, totals.size, limit)
         == @first(i, limit) + other.first(j, limit - shift)
-    } by {
-      one_more_entry(earlier_totals, earlier_counts, width, total, added, limit)
     }
-  }
-
-  prove every limit in 0..=highest {
-    other.first(others, limit - shift) == other.up_to(limit - shift)
-  } by {
-    other.stops_at(others, limit - shift)
   }
 
   Distribution { totals, counts, width }

@@ -177,10 +177,6 @@ fn Scale.new(sizes: [Int]) -> Scale {
   proof dealing.product_is_a_multiple(distinct)
   var weight_of_size = Map<Int, Nat>()
   for size in distinct {
-    invariant every known, weight in weight_of_size {
-      sizes.has(known) and is_weight(weight, known, product)
-    }
-
     division = product.long_div_rem(Nat.from_u64(u64(size))) else panic("no group is empty")
     weight_of_size[size] = division.quotient
   }

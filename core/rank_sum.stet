@@ -115,13 +115,6 @@ pub fn exact(
   count = subsets.count(blocks, scores, all.bit_length(), edit binomials, edit budget)
   ratio = tails.ratio_without(count, all)
   proof if are_ranks(ranks) {
-    prove tails.is_p_value(
-      ratio,
-      sample_totals(ranks, chosen.size),
-      total.observed,
-      total.mean,
-      direction,
-    )
     if not is_first_chosen {
       either_sample_will_do(ratio, ranks, first_size, total, alternative)
     }

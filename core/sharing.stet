@@ -147,8 +147,6 @@ proof fn declined_goes_to_later_group(
       declined_goes_to_later_group(groups, at, offered - 1, declined + 1, round)
     } else {
       declined_goes_to_later_group(groups, at + 1, declined, 0, round)
-      prove handed_on(groups, at + 1, declined + 1, 0, round)
-        == one_given(groups, at + 1, at + 1, declined, 0, round)
     }
   }
 }
@@ -161,10 +159,8 @@ proof fn handing_on_is_dealing(groups: [Group], values: Int, round: Round) {
 
   if values > 0 {
     fewer = round.rest + repeated(round.rank, values - 1)
-    prove round.rest + repeated(round.rank, values) == fewer + [round.rank]
     declined_goes_to_later_group(groups, 0, values - 1, 0, round)
     prove handed_on(groups, 0, values, 0, round) == one_given(groups, 0, 0, values - 1, 0, round)
-    one_given_is_a_sum(groups, 0, values - 1, round)
     prove every i in 0..groups.size {
       handed_on(given(groups, i, 1, round.rank), 0, values - 1, 0, round)
         == passing_deals(given(groups, i, 1, round.rank), fewer, round.bar)
@@ -172,15 +168,6 @@ proof fn handing_on_is_dealing(groups: [Group], values: Int, round: Round) {
       handing_on_is_dealing(given(groups, i, 1, round.rank), values - 1, round)
     }
   }
-}
-
-proof fn one_given_is_a_sum(groups: [Group], first: Int, offered: Int, round: Round) {
-  require 0 <= first <= groups.size
-  claim one_given(groups, first, 0, offered, 0, round) == range_list(first, groups.size)
-    .sum(i => handed_on(given(groups, i, 1, round.rank), 0, offered, 0, round))
-  decreases groups.size - first
-
-  if first < groups.size { one_given_is_a_sum(groups, first + 1, offered, round) }
 }
 
 // Counts as `handed_on` does, by the share below `to` that the group takes of those offered, where
@@ -218,8 +205,6 @@ proof fn one_more_offered(
     one_more_offered(groups, at, offered, left, to - 1, round)
     taken = given(groups, at, 1, round.rank)
     prove given(taken, at, to - 2, round.rank) == given(groups, at, to - 1, round.rank)
-    prove after_share(taken, at, to - 2, left - 1, round)
-      == after_share(groups, at, to - 1, left, round)
   }
 }
 
@@ -240,8 +225,6 @@ proof fn handed_on_by_share(
   if offered > 0 {
     handed_on_by_share(groups, at, offered - 1, left, to, round)
     handed_on_by_share(given(groups, at, 1, round.rank), at, offered - 1, left - 1, to - 1, round)
-  } else {
-    prove given(groups, at, 0, round.rank) == groups
   }
 }
 
@@ -293,8 +276,6 @@ proof fn too_many_never_pass(groups: [Group], at: Int, offered: Int, declined: I
       too_many_never_pass(groups, at + 1, declined, 0, round)
     } else {
       taken = given(groups, at, 1, round.rank)
-      prove taken[at + 1..] == groups[at + 1..]
-      prove taken[at..].sum(group => group.room) == groups[at..].sum(group => group.room) - 1
       too_many_never_pass(taken, at, offered - 1, declined, round)
       too_many_never_pass(groups, at, offered - 1, declined + 1, round)
     }
@@ -307,16 +288,10 @@ proof fn choosing_twice(n: Int, a: Int, b: Int) {
   claim binomial(n, a) * binomial(n - a, b) == binomial(n, a + b) * binomial(a + b, b)
   decreases n
 
-  if a == 0 {
-    binomials.symmetry(b, b)
-  } else if b > 0 and a < n {
+  if 0 < a < n and b > 0 {
     choosing_twice(n - 1, a - 1, b)
     choosing_twice(n - 1, a, b - 1)
     choosing_twice(n - 1, a, b)
-    prove binomial(n, a) == binomial(n - 1, a) + binomial(n - 1, a - 1)
-    prove binomial(n - a, b) == binomial(n - 1 - a, b) + binomial(n - 1 - a, b - 1)
-    prove binomial(n, a + b) == binomial(n - 1, a + b) + binomial(n - 1, a + b - 1)
-    prove binomial(a + b, b) == binomial(a + b - 1, b) + binomial(a + b - 1, b - 1)
   }
 }
 
@@ -344,8 +319,6 @@ proof fn one_more_share(groups: [Group], start: [Int], share: Int, values: Int, 
   prove multinomial(start + [share]) == multinomial(start) * binomial(start.sum() + share, share)
   prove ways_to_start(start + [share], values)
     == ways_to_start(start, values) * binomial(left, share)
-  prove with_shares(groups, start + [share], round.rank)
-    == given(with_shares(groups, start, round.rank), start.size, share, round.rank)
 }
 
 proof fn shares_below(
@@ -434,7 +407,6 @@ proof fn unfit_share_never_passes(
   if share > sizes[at] {
     wrong_share_never_passes(taken, at, at + 1, left - share, 0, round)
   } else if share < left - sizes[at + 1..].sum() {
-    prove taken[at + 1..].sum(group => group.room) <= sizes[at + 1..].sum()
     too_many_never_pass(taken, at + 1, left - share, 0, round)
   }
 }
@@ -495,8 +467,6 @@ proof fn first_shares_lose_nothing(
       values,
       round,
     )
-  } else {
-    prove starting_with(groups, [], values, round) == handed_on(groups, 0, values, 0, round)
   }
 }
 
@@ -505,7 +475,6 @@ proof fn all_shares_taken(groups: [Group], shares: [Int], round: Round) {
   claim starting_with(groups, shares, shares.sum(), round) == deals_with(groups, shares, round)
 
   binomials.symmetry(shares.sum(), 0)
-  prove ways_to_start(shares, shares.sum()) == multinomial(shares)
 }
 
 // Dealing a tie by shares is the same as dealing its values one at a time.
@@ -554,7 +523,6 @@ proof fn first_groups_fill_up(groups: [Group], rooms: [Int], n: Int, round: Roun
     room = rooms[n - 1]
     left = rooms.sum() - start.sum()
     started = with_shares(groups, start, round.rank)
-    prove 0 <= start.sum() and room <= left
     prove every share in 0..=left {
       share == room or after_share(started, n - 1, share, left, round) == 0
     } by {
@@ -571,6 +539,5 @@ proof fn first_groups_fill_up(groups: [Group], rooms: [Int], n: Int, round: Roun
     }
 
     only_these_shares(groups, start, room, room + 1, rooms.sum(), round)
-    prove followed_by(start, room, room + 1) == [rooms[..n]]
   }
 }

@@ -81,7 +81,6 @@ fn exact(ranks: [Int], total: Total, alternative: Alternative, edit budget: Budg
   blocks = subsets.blocks_of_ranks(ranks, 0)
   milder = total.milder(alternative)
   proof if is_valid {
-    prove arrangements.raised(ranks, 0) == ranks
     milder.order_is_ignored(distribution.scores_of(blocks), ranks)
     arrangements.lists_every_subset(ranks)
     if milder.lowest <= milder.highest {

@@ -103,12 +103,10 @@ proof fn halves_make_whole(
     front.pairs(back, limit) == subsets_up_to(scores_of(blocks), limit)
       and back.pairs(front, limit) == subsets_up_to(scores_of(blocks), limit)
   } by {
-    same_items(blocks, first, second)
     same_items(blocks, second, first)
     front.pairs_are_subsets(back, scores_of(first), scores_of(second), highest, limit)
     back.pairs_are_subsets(front, scores_of(second), scores_of(first), highest, limit)
     arrangements.order_is_ignored(scores_of(first) + scores_of(second), scores_of(blocks), limit)
-    arrangements.order_is_ignored(scores_of(second) + scores_of(first), scores_of(blocks), limit)
   }
 }
 
@@ -136,8 +134,6 @@ proof fn scores_are_raised_ranks(blocks: [Block], ties: [Tie], bonus: Int) {
 
   if ties.last() is some(last) {
     scores_are_raised_ranks(blocks[..ties.size - 1], ties[..ties.size - 1], bonus)
-    prove arrangements.repeated(last.rank + bonus, last.size)
-      == raised(arrangements.repeated(last.rank, last.size), bonus)
   }
 }
 

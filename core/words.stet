@@ -11,7 +11,6 @@ pub inline fn add(edit sum: [u64], count: [u64]) {
 
   var carry: u64 = 0
   for i, word in count {
-    invariant carry <= 1
     invariant limbs_value(sum) + place_value(2 * i) * carry
       == limbs_value(old sum) + limbs_value(count[..i])
 
@@ -45,7 +44,6 @@ pub inline fn add_product(edit sum: [u64], a: [u64], b: [u64]) {
         == earlier + place_value(2 * shift) * factor * limbs_value(long[..i])
 
       spec carried = carry
-      proof big.word_product_splits(word, factor)
       low = word *% factor
       partial = sum[shift + i] +% low
       whole = partial +% carry
@@ -83,7 +81,6 @@ inline fn without_leading_zeros(count: [u64]) -> [u64] {
 
   var size = count.size
   while size > 0 and count[size - 1] == 0 { size -= 1 }
-  proof big.value_of_concat(count[..size], count[size..])
   proof big.value_of_zeros(count[size..])
   count[..size]
 }
@@ -93,7 +90,4 @@ proof fn column(sum: [u64], at: Int, added: Int, word: u64, carry: Int) {
   require 0 <= at < sum.size, word + (1 << 64) * carry == sum[at] + added
   claim limbs_value(sum.with_item_at(at, word)) + place_value(2 * (at + 1)) * carry
     == limbs_value(sum) + place_value(2 * at) * added
-
-  big.value_after_store(sum, at, word)
-  big.limb_and_carry_value(at, word, carry, sum[at] + added)
 }

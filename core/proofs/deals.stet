@@ -86,26 +86,6 @@ spec fn by_splits(hands: [Hand], tried: [Split], round: Round) -> Int {
   tried.sum(split => sharing.deals_with(groups_of(hands), split.shares, round))
 }
 
-proof fn same_counts(entries: [Entry], a: [u64], b: [u64], width: Int, later: [Int], bar: Bar) {
-  require every entry in entries {
-    count_from(a, entry.value, width) == count_from(b, entry.value, width)
-  }
-
-  claim passing_in(entries, a, width, later, bar) == passing_in(entries, b, width, later, bar)
-
-  if entries.size > 0 {
-    same_counts(entries[..entries.size - 1], a, b, width, later, bar)
-  }
-}
-
-proof fn same_words(a: [u64], b: [u64], start: Int, width: Int) {
-  require 0 <= start <= start + width <= min(a.size, b.size),
-    every i in start..start + width { a[i] == b[i] }
-  claim count_from(a, start, width) == count_from(b, start, width)
-
-  prove a[start..start + width] == b[start..start + width]
-}
-
 proof fn zeros_add_nothing(
   entries: [Entry],
   more: [Entry],
@@ -126,18 +106,9 @@ proof fn zeros_add_nothing(
       and more[entries.size].value == counts.size)
   claim passing_in(more, grown, width, later, bar) == passing_in(entries, counts, width, later, bar)
 
-  prove every entry in entries {
-    count_from(counts, entry.value, width) == count_from(grown, entry.value, width)
-  } by {
-    same_words(counts, grown, entry.value, width)
-  }
-
-  same_counts(entries, counts, grown, width, later, bar)
   if counts.size + width <= grown.size {
     big.value_of_zeros(grown[counts.size..counts.size + width])
   }
-
-  prove count_from(grown, counts.size, width) == 0
 }
 
 proof fn one_count_changes(
@@ -166,14 +137,10 @@ proof fn one_count_changes(
 
   prove every i, entry in entries {
     i == at or count_from(was, entry.value, width) == count_from(now, entry.value, width)
-  } by {
-    if i != at { same_words(was, now, entry.value, width) }
   }
 
   earlier = entries[..entries.size - 1]
-  if at == earlier.size {
-    same_counts(earlier, was, now, width, later, bar)
-  } else {
+  if at < earlier.size {
     one_count_changes(earlier, at, was, now, width, added, later, bar)
   }
 }
@@ -214,8 +181,6 @@ proof fn one_more_split(hands: [Hand], all: [Split], at: Int, times: Int, round:
       + all[at].ways.value() * passing_deals(dealt, round.rest, round.bar)
   if dealt.find_where(group => group.room < 0) is some(overfull) {
     sharing.overfull_never_passes(dealt, overfull, round.rest, round.bar)
-  } else {
-    prove are_within(all[at].shares, hands)
   }
 }
 
@@ -308,7 +273,6 @@ proof fn last_state(full: [Hand], hands: [Hand], sizes: [Int], last: Tie, bar: B
   claim passing_from(hands, repeated(last.rank, last.size), bar)
     == if passes(groups_of(full), bar) { multinomial(rooms) } else { 0 }
 
-  prove rooms.sum() == groups_of(hands).sum(group => group.room)
   prove groups_of(full) == sharing.with_shares(groups_of(hands), rooms, last.rank)
   sharing.last_tie_fills_up(groups_of(hands), rooms, last.rank, bar)
 }

@@ -39,26 +39,6 @@ proof fn Distribution.stops_at(self, n: Int, limit: Int) {
   if n < @totals.size { @stops_at(n + 1, limit) }
 }
 
-proof fn earlier_entries_stay(
-  totals: [Int],
-  counts: [u64],
-  width: Int,
-  total: Int,
-  count: [u64],
-  n: Int,
-  limit: Int,
-) {
-  require width >= 0, counts.size == totals.size * width, n <= totals.size
-  claim first_up_to(totals + [total], counts + count, width, n, limit)
-    == first_up_to(totals, counts, width, n, limit)
-
-  if n > 0 {
-    earlier_entries_stay(totals, counts, width, total, count, n - 1, limit)
-    prove 0 <= (n - 1) * width <= n * width <= counts.size
-    same_count(counts + count, counts, width, n - 1, counts.size)
-  }
-}
-
 proof fn same_count(a: [u64], b: [u64], width: Int, i: Int, end: Int) {
   require width >= 0,
     i >= 0,
@@ -66,28 +46,6 @@ proof fn same_count(a: [u64], b: [u64], width: Int, i: Int, end: Int) {
     0 <= end <= min(a.size, b.size),
     a[..end] == b[..end]
   claim count_at(a, width, i) == count_at(b, width, i)
-
-  prove 0 <= i * width <= (i + 1) * width
-  prove a[i * width..(i + 1) * width] == a[..end][i * width..(i + 1) * width]
-  prove a[i * width..(i + 1) * width] == b[i * width..(i + 1) * width]
-}
-
-proof fn one_more_entry(
-  totals: [Int],
-  counts: [u64],
-  width: Int,
-  total: Int,
-  count: [u64],
-  limit: Int,
-) {
-  require counts.size == totals.size * width, count.size == width
-  claim first_up_to(totals + [total], counts + count, width, totals.size + 1, limit)
-    == first_up_to(totals, counts, width, totals.size, limit)
-      + if total <= limit { limbs_value(count) } else { 0 }
-
-  earlier_entries_stay(totals, counts, width, total, count, totals.size, limit)
-  prove (counts + count)[totals.size * width..(totals.size + 1) * width] == count
-  prove count_at(counts + count, width, totals.size) == limbs_value(count)
 }
 
 proof fn Distribution.scales(
@@ -114,21 +72,14 @@ proof fn Distribution.mixes_by_halves(self, ways: [Nat], half: Int, score: Int, 
   claim @mixed(ways, score, limit)
     == @mixed(ways[..half], score, limit) + @mixed(ways[half..], score, limit - half * score)
 
-  if half < ways.size {
-    @mixes_by_halves(ways[..ways.size - 1], half, score, limit)
-    prove ways[..ways.size - 1][half..] == ways[half..][..ways.size - half - 1]
-    prove ways[..ways.size - 1][..half] == ways[..half]
-  }
+  if half < ways.size { @mixes_by_halves(ways[..ways.size - 1], half, score, limit) }
 }
 
 proof fn Distribution.mixes_none_below_zero(self, ways: [Nat], score: Int, limit: Int) {
   require limit < 0, score >= 0
   claim @mixed(ways, score, limit) == 0
 
-  if ways.size > 0 {
-    @mixes_none_below_zero(ways[..ways.size - 1], score, limit)
-    @stops_at(0, limit - (ways.size - 1) * score)
-  }
+  if ways.size > 0 { @mixes_none_below_zero(ways[..ways.size - 1], score, limit) }
 }
 
 // A table is right below zero too, where it has nothing.
@@ -136,10 +87,7 @@ proof fn Distribution.is_right_at(self, scores: [Int], highest: Int, limit: Int)
   require @is_of(scores, highest), limit <= highest
   claim @up_to(limit) == subsets_up_to(scores, limit)
 
-  if limit < 0 {
-    @stops_at(0, limit)
-    arrangements.none_below_zero(scores, limit)
-  }
+  if limit < 0 { arrangements.none_below_zero(scores, limit) }
 }
 
 proof fn Distribution.mixes_binomials(
@@ -224,7 +172,6 @@ proof fn Distribution.joins_all(self, mine: [Int], theirs: [Int], highest: Int, 
   @joins_one_more(@totals.size, theirs, limit)
   if theirs.last() is some(last) {
     rest = theirs[..theirs.size - 1]
-    prove mine + theirs == (mine + rest) + [last]
     @joins_all(mine, rest, highest, limit)
     @joins_all(mine, rest, highest, limit - last)
   } else {
@@ -244,6 +191,7 @@ pub proof fn Distribution.pairs_are_subsets(
   require @is_of(mine, highest), other.is_of(theirs, highest), limit <= highest
   claim @pairs(other, limit) == subsets_up_to(mine + theirs, limit)
 
+  // The other table stands for its items, which can then be added one at a time.
   @paired_is_joined(@totals.size, other, theirs, highest, limit)
   @joins_all(mine, theirs, highest, limit)
 }

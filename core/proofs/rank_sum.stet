@@ -30,10 +30,8 @@ proof fn bonus_selects_size(
 
   if ranks.last() is some(last) {
     rest = ranks[..ranks.size - 1]
-    prove raised(ranks, bonus) == raised(rest, bonus) + [last + bonus]
     bonus_selects_size(rest, size, top_rank, bonus, lowest, highest)
     bonus_selects_size(rest, size - 1, top_rank, bonus, lowest - last, highest - last)
-    arrangements.raised_within(sample_totals(rest, size - 1), last, lowest, highest)
   }
 }
 
@@ -58,7 +56,6 @@ proof fn either_sample_will_do(
 
   observed = ranks[..first_size].sum()
   mean = first_size * (ranks.size + 1)
-  prove second.observed == ranks.sum() - observed and second.mean == ranks.sum() - mean
   other_sample_mirrors(ranks, first_size, observed, mean, alternative)
   lists_every_sample(ranks, first_size, 2 * ranks.size)
   lists_every_sample(ranks, ranks.size - first_size, 2 * ranks.size)
