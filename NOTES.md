@@ -17,6 +17,8 @@
 4. I get an approximation only if counting would pass the work limit, and it always says so.
 5. Wins, ties and losses count each pair once, for the right side.
 6. Data that can't be ranked, such as a NaN or an empty sample, is refused and not given a p-value.
+   Any other data is accepted.
+7. The work limit is the one that I pass, even above the default, and it bounds memory as well as time.
 
 ## Other rules
 - If every value ties, or every difference is zero, the p-value is 1 and H is 0.

@@ -75,17 +75,39 @@ the tail, for a tiny group, and when nearly every value ties, so raise the limit
 `work_limit` of 0 always approximates.
 
 ## What's proved, and what's tested
-Proved:
-- Ints compared by `<=` are never refused as out of order, and each gets the average of the
-  places that it and its ties cover. Relabeling them in the same order leaves every rank unchanged.
-- Given two samples' ranks, the wins, ties and losses count each pair once, for the right side.
-- Given a rank-sum or signed-rank total and its mean, the totals that are treated as extreme are
-  just those at least as extreme, and always include the observed one.
-- Differences that are Ints are compared by their true magnitudes, with no overflow.
-- The meter refuses a piece of work only if it costs more steps than are left.
+proved.stet states the main claims. They're about calls that return or fail, and don't rule out a
+panic. The code is the same for every type, but the proofs are for the types named here.
+
+Proved for Ints, compared by `<=`:
+- **An exact p-value is right,** from your samples down to the carries between words. Its two counts
+  are those of trying every arrangement, with the ties as they fell:
+  - for `rank_sum`, every choice of the first sample's ranks, and those whose total is at least as
+    extreme
+  - for `signed_rank`, every choice of signs, and those whose total is at least as extreme
+  - for `kruskal_wallis`, every deal into groups of your sizes, and those whose sum of
+    total² / size, with which H rises, is at least yours. For two samples, they're the two-sided
+    rank-sum test's counts.
+- A call is refused just when a sample is empty or there are fewer than two, and says which.
+- The matchups of `rank_sum` and `signed_rank` count each pair once, for the right side.
+- Each value gets the average of the places that it and its ties cover, and relabeling in the same
+  order leaves every rank unchanged. Differences are ranked by their true magnitudes.
+- The count gets your whole `work_limit`. A result is approximate only if the meter refused some
+  work, which it does only if it's asked for more steps than are left.
+
+Proved for F64s, compared by `<=`: `rank_sum` and `kruskal_wallis` refuse those same cases and any
+NaN, and nothing else.
 
 Checked on every call: an exact p-value is above 0 and at most 1, and no count overflows its words.
 
-Only tested: the counting itself, against trying every arrangement of small samples, and against
-separate programs at the sizes in the table. So are the approximations, the statistics, the refusals,
-that a whole result survives relabeling, and that a count gives up only when its work doesn't fit.
+Only tested:
+- that good data causes no panic, and that other types and comparisons work, which includes
+  `signed_rank` refusing a NaN and the refusal of a comparison that contradicts itself
+- the approximations, U, H, the positive rank total and the mean ranks, against the textbook's
+  formulas, as well as a Kruskal-Wallis result's matchups, and turning a p-value into a float or text
+- that a whole result survives relabeling
+- what the meter is asked for: that each table's memory is charged, and that a count gives up early
+  only when its work wouldn't fit
+- the table of reach, on one sample for each size. Time and memory were measured by hand.
+
+The exact counts are tested too, against trying every arrangement of small samples, and against
+separate programs at some of the largest sizes.

@@ -1,5 +1,6 @@
 // This file is only here for its proofs. A generic function is proved for the types and comparisons
-// that it's called with, and these are integers in their usual order.
+// that it's called with, and these are integers and floats in their usual order. Each claim is
+// about the calls that return or fail, and doesn't rule out a panic.
 
 import ./core/arrangements { sample_totals, subset_totals }
 import ./core/kruskal_wallis
