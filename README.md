@@ -103,7 +103,8 @@ Only tested:
 - that good data causes no panic, and that other types and comparisons work, which includes
   `signed_rank` refusing a NaN and the refusal of a comparison that contradicts itself
 - the approximations, U, H, the positive rank total and the mean ranks, against the textbook's
-  formulas, as well as a Kruskal-Wallis result's matchups, and turning a p-value into a float or text
+  formulas
+- a Kruskal-Wallis result's matchups, and turning a p-value into a float or text
 - that a whole result survives relabeling
 - what the meter is asked for: that each table's memory is charged, and that a count gives up early
   only when its work wouldn't fit

@@ -17,7 +17,11 @@ pub type OverLimit { missing: i128 }
 // `most_held` is how many words of memory have been paid for.
 pub type Budget { pub readonly left: Size, pub readonly most_held: i128 = 0 }
 
-pub fn Budget.new(limit: Size) -> Budget { Budget { left: limit } }
+pub fn Budget.new(limit: Size) -> Budget {
+  claim result.left == limit and result.most_held == 0
+
+  Budget { left: limit }
+}
 
 // Pays for work that's about to be done.
 pub fn Budget.spend(edit self, steps: i128) fails OverLimit {
