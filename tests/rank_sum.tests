@@ -126,3 +126,19 @@ test "what can't be ranked is refused" {
   expect ranktests.rank_sum([1.0], [F64.nan()], (a, b) => a <= b) fails :not_an_order
   expect ranktests.rank_sum([1], [2], (a, b) => a < b) fails :not_an_order
 }
+
+test "falling values aren't one big tie just because each is close to the next" {
+  expect ranktests.rank_sum(
+    [10, 9, 8, 7, 6],
+    [5, 4, 3, 2, 1],
+    (a, b) => a <= b + 1,
+  ) fails :not_an_order
+}
+
+test "a NaN is refused even if the comparison lets it tie with everything" {
+  expect ranktests.rank_sum(
+    [1.0, F64.nan(), 1.0],
+    [2.0, 3.0],
+    (a, b) => not (a > b),
+  ) fails :not_an_order
+}
