@@ -31,3 +31,33 @@ test "a tolerance that chains unequal values together is refused" {
 test "a partial order is refused" {
   expect ranks([0b01, 0b10], (a, b) => (a & b) == a) fails NotAnOrder {}
 }
+
+type Level = Int where 0 <= it <= 9
+type Levels = List<Level> where it.size <= 7
+type Tolerance = Int where 0 <= it <= 3
+
+test "under a tolerance, ranks follow the values or are refused" (values: Levels, near: Tolerance) {
+  found = ranks(values, (a, b) => a <= b + near) catch _ {
+    // It's only refused if some value is close to two others that aren't close to each other.
+    expect values.any(middle => values.any(low => values.any(high => {
+      middle - low <= near and high - middle <= near and high - low > near
+    })))
+
+    return
+  }
+
+  for i, a in values {
+    for j, b in values {
+      if a <= b { expect found[i] <= found[j] }
+      if a - b > 2 * near { expect found[i] > found[j] }
+    }
+  }
+}
+
+test "a NaN that ties with everything can't hide among unequal numbers" (drawn: Levels, place: u8) {
+  var values = drawn.map(level => F64(level))
+  if values.all(value => value == values[0]) { return }
+
+  values.insert(Int(place) % (values.size + 1), F64.nan())
+  expect ranks(values, (a, b) => not (a > b)) fails NotAnOrder {}
+}
