@@ -28,7 +28,9 @@
 - A p-value prints with three significant digits, or as "<1e-300". One too small for a float has a
   `value()` of 0, though an exact one's ratio is still right.
 - Infinite differences are accepted, and rank above all others.
-- A comparison is checked on each value with itself and along the sorted order, but not on every
-  pair, so one that isn't transitive can go unnoticed.
+- A comparison is checked on each value with itself, with its neighbors in sorted order, with both
+  ends of its tie and with the values on either side of that tie, but not on every pair.
+- Under a comparison with a fixed tolerance, the data is refused, or else a higher value never ranks
+  lower, equal values share a rank, and a tie spans at most twice the tolerance.
 - Asking a Kruskal-Wallis result for the matchup of a group that it doesn't have panics, as a bad
   index does.

@@ -80,8 +80,8 @@ fn ranks_of_sorted<T>(values: [T], at_most: fn(T, T) -> Bool) -> List<Int> fails
       if at_most(values[end], last) { continue }
     }
 
-    // Values that are only close to their neighbors, as under a tolerance, aren't a tie.
-    if not at_most(last, values[start]) { fail NotAnOrder {} }
+    // The comparisons above are all that a run of one value needs.
+    if end - start > 1 and not is_tie(values, start, end, at_most) { fail NotAnOrder {} }
     prove every i in start..end {
       if is_valid { doubled_rank(values, values[i], at_most) == start + 1 + end }
     } by {
@@ -92,6 +92,21 @@ fn ranks_of_sorted<T>(values: [T], at_most: fn(T, T) -> Bool) -> List<Int> fails
   }
 
   found
+}
+
+// Says whether each value of a run ties with both of its ends, and lies strictly between the values
+// on either side of it. Under a tolerance, a value can tie with its neighbors and still fail that.
+fn is_tie<T>(values: [T], start: Int, end: Int, at_most: fn(T, T) -> Bool) -> Bool {
+  require 0 <= start < end <= values.size
+
+  values[start..end].all(value => {
+    at_most(value, values[start])
+      and at_most(values[start], value)
+      and at_most(value, values[end - 1])
+      and at_most(values[end - 1], value)
+      and (start == 0 or not at_most(value, values[start - 1]))
+      and (end == values.size or not at_most(values[end], value))
+  })
 }
 
 // Gathers equal ranks, from the lowest up.

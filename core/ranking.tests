@@ -61,3 +61,10 @@ test "a NaN that ties with everything can't hide among unequal numbers" (drawn: 
   values.insert(Int(place) % (values.size + 1), F64.nan())
   expect ranks(values, (a, b) => not (a > b)) fails NotAnOrder {}
 }
+
+test "a tie is refused if any of its values is above or below either of its ends" {
+  end = each(0, 4)
+  other = each(1..4)
+  denied = each((end, other), (other, end))
+  expect ranks_of_sorted([0, 1, 2, 3, 4], (a, b) => (a, b) != denied) fails NotAnOrder {}
+}
