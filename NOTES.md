@@ -7,6 +7,9 @@
   arrangements, and makes Kruskal-Wallis on two groups agree with the rank-sum test.
 - **What becomes of a paired difference of zero?** It's left out before ranking, as Wilcoxon did,
   and reported as a tie. Pratt's method, which ranks zeros too, isn't offered.
+- **Should the work limit be a firm cap on memory?** The meter charges for the largest table, up to
+  100 MB by default, and not for the others that are held beside it, so a call can take 330 MB.
+  Charging for them all would give a cap, but some results that are exact now would be approximate.
 
 ## Rules that must always hold
 1. Only the order of my values matters. Relabeling them in a way that keeps their order leaves an

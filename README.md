@@ -46,8 +46,11 @@ demo/main.stet uses all three tests. Run it with `stet run demo/main.stet`.
 
 ## The work limit
 Each call takes a `work_limit`, in steps of about one operation on a 64-bit word. Memory is charged
-as steps too. It reads no clock, so the same data gets the same answer on any machine. The default
-of 500,000,000 took under a second and 250 MB on all that we tried, apart from sorting the data.
+as steps too, but only for the largest table, and a count holds a few at once. The meter reads no
+clock, so the same data gets the same answer on any machine. The default of 500,000,000 took up to
+1.5 seconds and 330 MB on the worst data that we found, apart from sorting it. That's a measurement
+and not a cap, and both grow with the limit.
+
 These sizes were exact on all the random samples that we drew. They're a guide and not a promise,
 since the work depends on just where the ties fall.
 
@@ -106,8 +109,8 @@ Only tested:
   formulas
 - a Kruskal-Wallis result's matchups, and turning a p-value into a float or text
 - that a whole result survives relabeling
-- what the meter is asked for: that each table's memory is charged, and that a count gives up early
-  only when its work wouldn't fit
+- what the meter is asked for: that the largest table's memory is charged, and that a count gives up
+  early only when its work wouldn't fit
 - the table of reach, on one sample for each size. Time and memory were measured by hand.
 
 The exact counts are tested too, against trying every arrangement of small samples, and against
