@@ -7,6 +7,12 @@
   arrangements, and makes Kruskal-Wallis on two groups agree with the rank-sum test.
 - **What becomes of a paired difference of zero?** It's left out before ranking, as Wilcoxon did,
   and reported as a tie. Pratt's method, which ranks zeros too, isn't offered.
+- **Should rare events and tiny groups get a cheaper exact count?** Past the limit they get the usual
+  approximation, with its label, and it can be wrong enough to change a conclusion. README.md has
+  examples. They have few possible totals, so a count made for them could stay exact much further.
+- **Should a comparison be checked on every pair?** That takes n² calls, so we don't, and one that
+  isn't transitive can still get a p-value. Rock, paper and scissors are ranked 1, 2 and 3. Under
+  `not (a > b)`, the values NaN, 1, NaN, 9, NaN all tie. We could check every pair of small samples.
 - **Should the work limit be a firm cap on memory?** The meter charges for the largest table, up to
   100 MB by default, and not for the others that are held beside it, so a call can take 330 MB.
   Charging for them all would give a cap, but some results that are exact now would be approximate.

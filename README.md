@@ -31,6 +31,8 @@ demo/main.stet uses all three tests. Run it with `stet run demo/main.stet`.
 
 - **Compare with `<=`, not `<`.** `at_most(a, b)` says whether a ranks no higher than b. That lets
   the package tell a NaN from a tie.
+- **To make close values tie, round them.** A tolerance, as in `a <= b + 0.1`, isn't an order. It's
+  usually refused if close values form a chain, but not every pair is checked.
 - **`p_value`** is `:exact(ratio)`, two whole numbers of any size, or `:approximate(chance)`.
   `value()` gives either as a float, and printing it includes the label.
 - **`matchup`** has the `wins`, `ties` and `losses` of the first sample over all pairs of values.
@@ -73,9 +75,17 @@ since the work depends on just where the ties fall.
 A `work_limit` of `4 * ranktests.default_work_limit` makes those four exact.
 
 Past the limit, the first two tests use the normal approximation with a continuity correction of
-half a rank, and Kruskal-Wallis uses chi-squared. All three allow for ties. They're rough far out in
-the tail, for a tiny group, and when nearly every value ties, so raise the limit there. A
-`work_limit` of 0 always approximates.
+half a rank, and Kruskal-Wallis uses chi-squared. All three allow for ties. A `work_limit` of 0
+always approximates.
+
+**Don't rely on an approximation for rare events, for a tiny group or far out in the tail.** Large
+samples don't make it right, so raise the limit until the result is exact:
+
+| Rank-sum test of | By default | Exact |
+|-|-|-|
+| 4 events in 20,000 against none in 20,000 | 0.0455 | 0.125 |
+| 1 event in 5,000 against 1 in 500,000 | 2.55e-12 | 0.0197 |
+| 1 value above 50,000 different ones | 0.0833 | 0.00004 |
 
 ## What's proved, and what's tested
 proved.stet states the main claims. They're about calls that return or fail, and don't rule out a
@@ -103,6 +113,7 @@ NaN, and nothing else.
 Checked on every call: an exact p-value is above 0 and at most 1, and no count overflows its words.
 
 Only tested:
+- that any given data is counted exactly, since the claims would let every count run out of work
 - that good data causes no panic, and that other types and comparisons work, which includes
   `signed_rank` refusing a NaN and the refusal of a comparison that contradicts itself
 - the approximations, U, H, the positive rank total and the mean ranks, against the textbook's
