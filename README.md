@@ -113,7 +113,7 @@ NaN, and nothing else.
 Checked on every call: an exact p-value is above 0 and at most 1, and no count overflows its words.
 
 Only tested:
-- that any given data is counted exactly, since the claims would let every count run out of work
+- that small samples get an exact result, since the claims would let every count run out of work
 - that good data causes no panic, and that other types and comparisons work, which includes
   `signed_rank` refusing a NaN and the refusal of a comparison that contradicts itself
 - the approximations, U, H, the positive rank total and the mean ranks, against the textbook's
