@@ -1,22 +1,5 @@
 # Notes
 
-## Open questions
-- **What is "so extreme" in a two-sided test?** With ties, a distribution can be lopsided, and the
-  two usual answers differ. We count the totals that are at least as far from the mean as the
-  observed one, and don't double the smaller tail. That keeps every exact p-value a count of real
-  arrangements, and makes Kruskal-Wallis on two groups agree with the rank-sum test.
-- **What becomes of a paired difference of zero?** It's left out before ranking, as Wilcoxon did,
-  and reported as a tie. Pratt's method, which ranks zeros too, isn't offered.
-- **Should rare events and tiny groups get a cheaper exact count?** Past the limit they get the usual
-  approximation, with its label, and it can be wrong enough to change a conclusion. README.md has
-  examples. They have few possible totals, so a count made for them could stay exact much further.
-- **Should a comparison be checked on every pair?** That takes n² calls, so we don't, and one that
-  isn't transitive can still get a p-value. Rock, paper and scissors are ranked 1, 2 and 3. Under
-  `not (a > b)`, the values NaN, 1, NaN, 9, NaN all tie. We could check every pair of small samples.
-- **Should the work limit be a firm cap on memory?** The meter charges for the largest table, up to
-  100 MB by default, and not for the others that are held beside it, so a call can take 330 MB.
-  Charging for them all would give a cap, but some results that are exact now would be approximate.
-
 ## Rules that must always hold
 1. Only the order of my values matters. Relabeling them in a way that keeps their order leaves an
    unpaired test's result identical.
@@ -27,9 +10,20 @@
 5. Wins, ties and losses count each pair once, for the right side.
 6. Data that can't be ranked, such as a NaN or an empty sample, is refused and not given a p-value.
    Any other data is accepted.
-7. The work limit is the one that I pass, even above the default, and it bounds memory as well as time.
+7. The work limit is the one that I pass, even above the default, and memory is charged to it as well
+   as time. It needn't be a firm cap on memory: README.md's measured figure is enough.
+8. At the default limit, these get an exact p-value, whatever the alternative and whichever sample
+   comes first:
+   - rank-sum where all but at most 20 values are one tie, for up to 20,000 in each sample, or up to
+     5,000 against up to 500,000
+   - Kruskal-Wallis on three groups of up to 10,000 each, with only two different values, of which
+     one occurs at most 20 times
+   - rank-sum of one value against up to 1,000,000 others
 
 ## Other rules
+- A two-sided test counts the totals that are at least as far from the mean as the observed one. It
+  doesn't double the smaller tail, which can differ when ties make the distribution lopsided.
+- A paired difference of zero is left out before ranking, as Wilcoxon did, and reported as a tie.
 - If every value ties, or every difference is zero, the p-value is 1 and H is 0.
 - An exact ratio isn't reduced: its second count is always the number of all arrangements.
 - On two samples, an exact Kruskal-Wallis p-value is the two-sided rank-sum one. Their approximations
