@@ -1,6 +1,6 @@
 // This file is only here for its proofs. A generic function is proved for the types and comparisons
-// that it's called with, and these are integers and floats in their usual order. Each claim is
-// about the calls that return or fail, and doesn't rule out a panic.
+// that it's called with. These are integers and floats in their usual order, and integers under any
+// comparison. Each claim is about the calls that return or fail, and doesn't rule out a panic.
 
 import ./core/arrangements { sample_totals, subset_totals }
 import ./core/kruskal_wallis
@@ -138,6 +138,58 @@ pub fn kruskal_wallis_of_floats(samples: [List<F64>], work_limit: Size) -> Krusk
     == (samples.size < 2 or samples.any(sample => sample.is_empty() or sample.any(x => x.is_nan())))
 
   ranktests.kruskal_wallis(samples, (a, b) => a <= b, work_limit)
+}
+
+// Any comparison at all can be written as the set of pairs for which it says yes.
+pub type Answers = Set<(Int, Int)>
+
+pub fn rank_sum_by_any_comparison(
+  first: [Int],
+  second: [Int],
+  answers: Answers,
+  alternative: Alternative,
+  work_limit: Size,
+) -> RankSum fails Problem {
+  // Up to 200 values are accepted just when the comparison puts them in order.
+  claim if first.size > 0 and second.size > 0 and first.size + second.size <= 200 {
+    if ranking.is_order(first + second, (a, b) => answers.has((a, b))) {
+      succeeds
+    } else {
+      fails :not_an_order
+    }
+  }
+
+  ranktests.rank_sum(first, second, (a, b) => answers.has((a, b)), alternative, work_limit)
+}
+
+pub fn kruskal_wallis_by_any_comparison(
+  samples: [List<Int>],
+  answers: Answers,
+  work_limit: Size,
+) -> KruskalWallis fails Problem {
+  spec pool = samples.flat_map(sample => sample)
+
+  // Up to 200 values are accepted just when the comparison puts them in order.
+  claim if samples.size >= 2 and samples.all(sample => sample.size > 0) and pool.size <= 200 {
+    if ranking.is_order(pool, (a, b) => answers.has((a, b))) {
+      succeeds
+    } else {
+      fails :not_an_order
+    }
+  }
+
+  ranktests.kruskal_wallis(samples, (a, b) => answers.has((a, b)), work_limit)
+}
+
+pub fn ranks_by_any_comparison(values: [Int], answers: Answers) -> List<Int> {
+  // The comparison agrees with the ranks of up to 200 values, for every pair and both ways round.
+  claim if succeeds and values.size <= 200 {
+    every i, a in values {
+      every j, b in values { answers.has((a, b)) == (result[i] <= result[j]) }
+    }
+  }
+
+  ranking.ranks(values, (a, b) => answers.has((a, b)))
 }
 
 pub fn integer_ranks(values: [Int]) -> List<Int> {

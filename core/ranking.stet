@@ -20,6 +20,9 @@ pub fn ranks<T>(values: [T], at_most: fn(T, T) -> Bool) -> List<Int> fails NotAn
   claim if succeeds { result.size == values.size }
   claim if is_order(values, at_most) { succeeds and result == ranks_by(values, at_most) }
 
+  // The comparison never contradicts the ranks of up to 200 values.
+  claim if succeeds and values.size <= 200 { agrees_with(values, result, at_most) }
+
   // This finds every NaN, which a strict comparison couldn't tell from a tie.
   if values.any(value => not at_most(value, value)) { fail NotAnOrder {} }
 
@@ -164,6 +167,14 @@ pub spec fn is_order<T: Exact>(values: [T], at_most: fn(T, T) -> Bool) -> Bool {
           if at_most(a, b) and at_most(b, c) { at_most(a, c) }
         }
       }
+    }
+}
+
+// Says whether the comparison and the ranks give the same answer for every pair, both ways round.
+pub spec fn agrees_with<T: Exact>(values: [T], ranks: [Int], at_most: fn(T, T) -> Bool) -> Bool {
+  ranks.size == values.size
+    and every i, a in values {
+      every j, b in values { at_most(a, b) == (ranks[i] <= ranks[j]) }
     }
 }
 

@@ -43,3 +43,59 @@ test "rock and paper alone can be" {
   found = ranktests.rank_sum([Throw.rock, Throw.rock], [Throw.paper, Throw.paper], loses_or_draws)
   expect counts(found.p_value) == "2/6"
 }
+
+fn is_order(values: [Int], at_most: fn(Int, Int) -> Bool) -> Bool {
+  values.all(a => values.all(b => {
+    (at_most(a, b) or at_most(b, a))
+      and values.all(c => at_most(a, c) or not (at_most(a, b) and at_most(b, c)))
+  }))
+}
+
+// Each of the 16 bits is a comparison's answer for one pair of four values.
+fn answer(answers: Int, a: Int, b: Int) -> Bool { ((answers >> (4 * a + b)) & 1) == 1 }
+
+test "of all the comparisons of four values, just the 75 orders are accepted" {
+  var orders = 0
+  for answers in 0..1 << 16 {
+    if is_order([0, 1, 2, 3], (a, b) => answer(answers, a, b)) {
+      orders += 1
+      found = ranktests.kruskal_wallis([[0], [1], [2], [3]], (a, b) => answer(answers, a, b), 0)
+      for a in 0..4 {
+        for b in 0..4 {
+          expect (found.mean_ranks[a] <= found.mean_ranks[b]) == answer(answers, a, b)
+        }
+      }
+    } else {
+      expect ranktests.rank_sum([0, 1], [2, 3], (a, b) => answer(answers, a, b)) fails :not_an_order
+      expect ranktests.kruskal_wallis(
+        [[0], [1, 2], [3]],
+        (a, b) => answer(answers, a, b),
+      ) fails :not_an_order
+    }
+  }
+
+  expect orders == 75
+}
+
+type Place = Int where 0 <= it < 200
+
+// The values tie in fours, so no order differs from theirs by one answer.
+fn at_most_but_for(wrong: (Int, Int), a: Int, b: Int) -> Bool {
+  (a / 4 <= b / 4) != ((a, b) == wrong)
+}
+
+test "among 200 values, one wrong answer is found" (x: Place, y: Place, limit: u16) {
+  values = List.filled_by(200, i => i * 77 % 200)
+  expect ranktests.rank_sum(
+    values[..60],
+    values[60..],
+    (a, b) => at_most_but_for((x, y), a, b),
+    work_limit: limit,
+  ) fails :not_an_order
+
+  expect ranktests.kruskal_wallis(
+    [copy values[..60], copy values[60..61], copy values[61..]],
+    (a, b) => at_most_but_for((x, y), a, b),
+    limit,
+  ) fails :not_an_order
+}
