@@ -9,7 +9,8 @@
 4. I get an approximation only if counting would pass the work limit, and it always says so.
 5. Wins, ties and losses count each pair once, for the right side.
 6. Data that can't be ranked, such as a NaN or an empty sample, is refused and not given a p-value.
-   Any other data is accepted.
+   Any other data is accepted. With at most 200 values in all, I never get ranks that my comparison
+   contradicts, for any pair and either way round, whatever the work limit.
 7. The work limit is the one that I pass, even above the default, and memory is charged to it as well
    as time. It needn't be a firm cap on memory: README.md's measured figure is enough.
 8. At the default limit, these get an exact p-value, whatever the alternative and whichever sample
@@ -31,9 +32,9 @@
 - A p-value prints with three significant digits, or as "<1e-300". One too small for a float has a
   `value()` of 0, though an exact one's ratio is still right.
 - Infinite differences are accepted, and rank above all others.
-- A comparison is checked on each value with itself, with its neighbors in sorted order, with both
-  ends of its tie and with the values on either side of that tie, but not on every pair.
-- Under a comparison with a fixed tolerance, the data is refused, or else a higher value never ranks
-  lower, equal values share a rank, and a tie spans at most twice the tolerance.
+- Above 200 values, a comparison is checked on each value with itself, with its neighbors in sorted
+  order, with both ends of its tie and with the values on either side of that tie.
+- Above 200 values, under a comparison with a fixed tolerance, the data is refused, or else a higher
+  value never ranks lower, equal values share a rank, and a tie spans at most twice the tolerance.
 - Asking a Kruskal-Wallis result for the matchup of a group that it doesn't have panics, as a bad
   index does.

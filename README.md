@@ -31,8 +31,11 @@ demo/main.stet uses all three tests. Run it with `stet run demo/main.stet`.
 
 - **Compare with `<=`, not `<`.** `at_most(a, b)` says whether a ranks no higher than b. That lets
   the package tell a NaN from a tie.
-- **To make close values tie, round them.** A tolerance, as in `a <= b + 0.1`, isn't an order. It's
-  usually refused if close values form a chain, but not every pair is checked.
+- **To make close values tie, round them.** A tolerance, as in `a <= b + 0.1`, isn't an order
+  if close values form a chain.
+- **With at most 200 values in all, every pair is compared,** both ways round and whatever the work
+  limit. The call fails with `:not_an_order` unless each answer agrees with the ranks. Above 200,
+  each value is only checked against a few others, so a comparison that isn't an order can get by.
 - **`p_value`** is `:exact(ratio)`, two whole numbers of any size, or `:approximate(chance)`.
   `value()` gives either as a float, and printing it includes the label.
 - **`matchup`** has the `wins`, `ties` and `losses` of the first sample over all pairs of values.
@@ -110,12 +113,16 @@ Proved for Ints, compared by `<=`:
 Proved for F64s, compared by `<=`: `rank_sum` and `kruskal_wallis` refuse those same cases and any
 NaN, and nothing else.
 
+Proved for Ints, under any comparison whose answer depends only on the two values: `rank_sum` and
+`kruskal_wallis` accept nonempty samples of at most 200 values in all just when the comparison puts
+them in order. Ranking that many never gives ranks that it contradicts, since each call checks them.
+
 Checked on every call: an exact p-value is above 0 and at most 1, and no count overflows its words.
 
 Only tested:
 - that small samples get an exact result, since the claims would let every count run out of work
 - that good data causes no panic, and that other types and comparisons work, which includes
-  `signed_rank` refusing a NaN and the refusal of a comparison that contradicts itself
+  `signed_rank` refusing a NaN and the checks of a comparison above 200 values
 - the approximations, U, H, the positive rank total and the mean ranks, against the textbook's
   formulas
 - a Kruskal-Wallis result's matchups, and turning a p-value into a float or text

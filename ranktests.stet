@@ -61,6 +61,8 @@ pub fn rank_sum<T>(
     result.is_right_for(their_ranks, first.size, alternative)
   }
 
+  claim if fails :not_an_order { not ranking.is_order(first + second, at_most) }
+
   if first.is_empty() { fail :empty_sample(0) }
   if second.is_empty() { fail :empty_sample(1) }
 
@@ -119,6 +121,8 @@ pub fn kruskal_wallis<T>(
   claim if succeeds and ranking.is_order(values, at_most) {
     result.is_right_for(their_ranks, samples.map(sample => sample.size))
   }
+
+  claim if fails :not_an_order { not ranking.is_order(values, at_most) }
 
   if samples.size < 2 { fail :too_few_samples }
   if samples.find_where(sample => sample.is_empty()) is some(at) { fail :empty_sample(at) }

@@ -6,6 +6,9 @@
 
 import ./arrangements { repeated }
 
+// Up to this many values, the comparison is checked on every pair. That takes n^2 calls of it.
+const max_fully_checked = 200
+
 // The comparison said that a value isn't at most itself, or contradicted its other answers.
 pub data NotAnOrder {}
 
@@ -22,6 +25,33 @@ pub fn ranks<T>(values: [T], at_most: fn(T, T) -> Bool) -> List<Int> fails NotAn
 
   // The comparison never contradicts the ranks of up to 200 values.
   claim if succeeds and values.size <= 200 { agrees_with(values, result, at_most) }
+
+  found = ranks_by_sorting(values, at_most)
+  proof if is_order(values, at_most) { order_agrees_with_its_ranks(values, at_most) }
+  if values.size <= max_fully_checked and not is_agreed(values, found, at_most) {
+    fail NotAnOrder {}
+  }
+
+  found
+}
+
+// Says whether the comparison agrees with the ranks for every pair of values, both ways round.
+fn is_agreed<T>(values: [T], ranks: [Int], at_most: fn(T, T) -> Bool) -> Bool {
+  claim if ranks.size == values.size { result == agrees_with(values, ranks, at_most) }
+
+  for i, a in values {
+    for j, b in values {
+      if at_most(a, b) != (ranks[i] <= ranks[j]) { return false }
+    }
+  }
+
+  true
+}
+
+// Ranks any number of values, with only a few checks of the comparison for each.
+fn ranks_by_sorting<T>(values: [T], at_most: fn(T, T) -> Bool) -> List<Int> fails NotAnOrder {
+  claim if succeeds { result.size == values.size }
+  claim if is_order(values, at_most) { succeeds and result == ranks_by(values, at_most) }
 
   // This finds every NaN, which a strict comparison couldn't tell from a tie.
   if values.any(value => not at_most(value, value)) { fail NotAnOrder {} }
@@ -172,15 +202,35 @@ pub spec fn is_order<T: Exact>(values: [T], at_most: fn(T, T) -> Bool) -> Bool {
 
 // Says whether the comparison and the ranks give the same answer for every pair, both ways round.
 pub spec fn agrees_with<T: Exact>(values: [T], ranks: [Int], at_most: fn(T, T) -> Bool) -> Bool {
-  ranks.size == values.size
-    and every i, a in values {
-      every j, b in values { at_most(a, b) == (ranks[i] <= ranks[j]) }
-    }
+  ranks.size == values.size and every i, a in values {
+    every j, b in values { at_most(a, b) == (ranks[i] <= ranks[j]) }
+  }
 }
 
 spec fn is_rising<T: Exact>(values: [T], at_most: fn(T, T) -> Bool) -> Bool {
   every i in 0..values.size {
     every j in i..values.size { at_most(values[i], values[j]) }
+  }
+}
+
+proof fn order_agrees_with_its_ranks<T: Exact>(values: [T], at_most: fn(T, T) -> Bool) {
+  require is_order(values, at_most)
+  claim agrees_with(values, ranks_by(values, at_most), at_most)
+
+  prove every a in values {
+    every b in values {
+      at_most(a, b) == (doubled_rank(values, a, at_most) <= doubled_rank(values, b, at_most))
+    }
+  } by {
+    if at_most(a, b) {
+      prove values.count(other => at_most(other, a)) <= values.count(other => at_most(other, b))
+      prove values.count(other => not at_most(a, other))
+        <= values.count(other => not at_most(b, other))
+    } else {
+      prove values.count(other => at_most(other, b)) < values.count(other => at_most(other, a))
+      prove values.count(other => not at_most(b, other))
+        <= values.count(other => not at_most(a, other))
+    }
   }
 }
 
