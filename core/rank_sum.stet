@@ -2,15 +2,19 @@
 
 part proofs/rank_sum
 
+import big { Nat }
 import ./arrangements { raised, sample_totals, subsets_up_to, within }
 import ./binomials { Binomials, binomial, symmetry }
 import ./distribution
 import ./matchup { Matchup }
 import ./p_value { PValue, Ratio }
-import ./ranking { are_ranks }
+import ./ranking { Tie, are_ranks, ranks_in }
 import ./subsets { Span }
 import ./tails { Alternative, Total, count_extreme }
 import ./work { Budget }
+
+// What it costs to compare a tie's rank with both ends of a span, and to add its size.
+const tie_steps = 3
 
 // `matchup` sets every value of the first sample against every value of the second. `statistic` is
 // Mann and Whitney's U, which is the first sample's wins and half its ties.
@@ -92,27 +96,18 @@ pub fn exact(
   var binomials = Binomials()
   all = binomials.choose(ranks.size, chosen.size, edit budget)
 
-  // Each value scores its rank and a bonus that's more than any rank total, so a subset's score
-  // says both how many values it has and what their ranks add up to.
-  bonus = total.highest + 1
-  blocks = subsets.blocks_of_ranks(ranks, bonus)
-  bonuses = bonus * chosen.size
-  scores = Span { lowest: bonuses + milder.lowest, highest: bonuses + milder.highest }
+  count = if chosen.size == 1 {
+    count_ranks(ranks, milder, edit budget)
+  } else {
+    // Subsets that are smaller than the smaller sample are also fewer, so no count is above `all`.
+    count_samples(ranks, chosen.size, milder, all.bit_length(), edit binomials, edit budget)
+  }
 
   proof if are_ranks(ranks) {
-    scores.order_is_ignored(distribution.scores_of(blocks), raised(ranks, bonus))
     lists_every_sample(ranks, chosen.size, 2 * ranks.size)
-    if milder.lowest <= milder.highest {
-      bonus_selects_size(ranks, chosen.size, 2 * ranks.size, bonus, milder.lowest, milder.highest)
-    }
-
-    prove scores.subsets(distribution.scores_of(blocks))
-      == within(sample_totals(ranks, chosen.size), milder.lowest, milder.highest)
     total.the_rest_are_extreme(sample_totals(ranks, chosen.size), direction, milder)
   }
 
-  // Subsets that are smaller than the smaller sample are also fewer, so no count is above `all`.
-  count = subsets.count(blocks, scores, all.bit_length(), edit binomials, edit budget)
   ratio = tails.ratio_without(count, all)
   proof if are_ranks(ranks) {
     if not is_first_chosen {
@@ -121,6 +116,54 @@ pub fn exact(
   }
 
   ratio
+}
+
+// Counts the samples of one value whose total is in `span`. That's just its rank, so they need no
+// table, which would be copied once for each different rank.
+fn count_ranks(ranks: [Int], span: Span, edit budget: Budget) -> Nat {
+  claim if succeeds {
+    result.value() == within(sample_totals(ranks, 1), span.lowest, span.highest)
+  }
+
+  ties = ranking.ties_of(ranks)
+  budget.spend(i128(ties.size) * tie_steps)
+  proof samples_of_one(ranks)
+  proof ties_within(ties, span)
+  Nat.from_u64(u64(ties.sum(tie => if span.lowest <= tie.rank <= span.highest {
+    tie.size
+  } else {
+    0
+  })))
+}
+
+// Counts the samples of this size whose total is in `span`.
+fn count_samples(
+  ranks: [Int],
+  size: Size,
+  span: Span,
+  max_bits: Size,
+  edit binomials: Binomials,
+  edit budget: Budget,
+) -> Nat {
+  proved require span.lowest >= 0, span.highest <= size * 2 * ranks.size
+  claim if succeeds and are_ranks(ranks) {
+    result.value() == within(sample_totals(ranks, size), span.lowest, span.highest)
+  }
+
+  // Each value scores its rank and a bonus that's more than any rank total, so a subset's score
+  // says both how many values it has and what their ranks add up to.
+  bonus = size * 2 * ranks.size + 1
+  blocks = subsets.blocks_of_ranks(ranks, bonus)
+  scores = Span { lowest: bonus * size + span.lowest, highest: bonus * size + span.highest }
+
+  proof if are_ranks(ranks) {
+    scores.order_is_ignored(distribution.scores_of(blocks), raised(ranks, bonus))
+    if span.lowest <= span.highest {
+      bonus_selects_size(ranks, size, 2 * ranks.size, bonus, span.lowest, span.highest)
+    }
+  }
+
+  subsets.count(blocks, scores, max_bits, edit binomials, edit budget)
 }
 
 fn approximate(ranks: [Int], first_size: Size, alternative: Alternative) -> F64 {

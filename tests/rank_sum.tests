@@ -71,6 +71,29 @@ test "samples that don't overlap are 2 arrangements of a 24-digit number" {
   expect counts(found.p_value) == "2/107507208733336176461620"
 }
 
+test "one value above 50,000 others is 2 of 50,001" {
+  others = List.filled_by(50_000, i => i + 1)
+  expect counts(run([50_001], others).p_value) == "2/50001"
+  expect counts(run(others, [50_001]).p_value) == "2/50001"
+  expect counts(run(others, [50_001], :less).p_value) == "1/50001"
+  expect not run([50_001], others, work_limit: 0).p_value.is_exact()
+}
+
+test "one value against others counts their ranks, as trying each does" (one: Grade, more: Sample) {
+  others = ints(more)
+  for alternative in Alternative.all {
+    expect counts(run([one], others, alternative).p_value)
+      == model.rank_sum([one], others, alternative)
+    expect counts(run(others, [one], alternative).p_value)
+      == model.rank_sum(others, [one], alternative)
+  }
+}
+
+test "one value costs a step or more for each different rank" {
+  expect not run([0], List.filled_by(5000, i => i), work_limit: 4999).p_value.is_exact()
+  expect run([0], List.filled_by(5000, i => i % 5), work_limit: 4999).p_value.is_exact()
+}
+
 fn passes_and_fails(passes: Size, failures: Size) -> List<Int> {
   List.filled(passes, 1) + List.filled(failures, 0)
 }

@@ -13,6 +13,32 @@ proof fn lists_every_sample(ranks: [Int], size: Int, top_rank: Int) {
   }
 }
 
+proof fn samples_of_one(ranks: [Int]) {
+  claim sample_totals(ranks, 1) == ranks and sample_totals(ranks, 0) == [0]
+
+  if ranks.size > 0 {
+    samples_of_one(ranks[..ranks.size - 1])
+    no_negative_samples(ranks[..ranks.size - 1], -1)
+  }
+}
+
+proof fn no_negative_samples(ranks: [Int], size: Int) {
+  require size < 0
+  claim sample_totals(ranks, size).size == 0
+
+  if ranks.size > 0 {
+    no_negative_samples(ranks[..ranks.size - 1], size)
+    no_negative_samples(ranks[..ranks.size - 1], size - 1)
+  }
+}
+
+proof fn ties_within(ties: [Tie], span: Span) {
+  claim within(ranks_in(ties), span.lowest, span.highest)
+    == ties.sum(tie => if span.lowest <= tie.rank <= span.highest { tie.size } else { 0 })
+
+  if ties.size > 0 { ties_within(ties[..ties.size - 1], span) }
+}
+
 // With a large enough bonus, only subsets of this size have scores in the span.
 proof fn bonus_selects_size(
   ranks: [Int],
