@@ -4,8 +4,9 @@
 part proofs/distribution
 
 import big { Nat, limbs_value }
-import ./arrangements { repeated, subsets_up_to }
+import ./arrangements { repeated }
 import ./binomials { Binomials, binomial }
+import ./starts { Start }
 import ./words
 import ./work { Budget, allocation_steps }
 
@@ -43,28 +44,40 @@ pub spec fn Distribution.pairs(self, other: Distribution, limit: Int) -> Int {
   @paired(@totals.size, other, limit)
 }
 
-// As far as `highest`, the table counts just the subsets of the items with these scores.
-pub spec fn Distribution.is_of(self, scores: [Int], highest: Int) -> Bool {
+// As far as `highest`, the table counts just the subsets of a start and the items with these
+// scores.
+pub spec fn Distribution.is_of(self, start: Start, scores: [Int], highest: Int) -> Bool {
   (every score in scores { score >= 0 })
-    and every limit in 0..=highest { @up_to(limit) == subsets_up_to(scores, limit) }
+    and every limit in 0..=highest { @up_to(limit) == start.up_to(scores, limit) }
 }
 
-// Counts the subsets of the blocks' items by their totals, up to `highest`. No total may have more
-// subsets than fit in `max_bits` bits.
+// Counts the subsets of the start's and the blocks' items by their totals, up to `highest`. No
+// total may have more subsets than fit in `max_bits` bits.
 pub fn Distribution.of(
+  start: Start,
   blocks: [Block],
   highest: Int,
   max_bits: Size,
   edit binomials: Binomials,
   edit budget: Budget,
 ) -> Distribution {
-  require highest >= 0
-  claim if succeeds { result.is_of(scores_of(blocks), highest) }
+  require highest >= start.lowest()
+  claim if succeeds { result.is_of(start, scores_of(blocks), highest) }
 
-  var table = Distribution { totals: [0], counts: [1], width: 1 }, items = 0
+  var items = start.size
+  least = Distribution { totals: [start.lowest()], counts: [1], width: 1 }
+  first_ways =
+    ways_to_take(start.size, start.fewest, highest / start.score, edit binomials, edit budget)
+  var table =
+    least.extended(first_ways, start.score, highest, width_for(items, max_bits), edit budget)
+  prove every limit in 0..=highest { table.up_to(limit) == start.up_to([], limit) } by {
+    least.mixes_start(start, first_ways, limit)
+    start.takes_no_more(start.fewest + first_ways.size - 1, start.size, limit)
+  }
+
   for done, block in blocks {
     // The table is right for the blocks so far, and each branch below shows that it stays so.
-    invariant table.is_of(scores_of(blocks[..done]), highest)
+    invariant table.is_of(start, scores_of(blocks[..done]), highest)
 
     spec earlier = table
     spec scores = scores_of(blocks[..done])
@@ -74,31 +87,50 @@ pub fn Distribution.of(
     budget.foresee(i128(blocks.size - done) * table.size() * (entry_steps + table.width))
 
     items += block.size
-    width = min(items, max_bits) / 64 + 1
+    width = width_for(items, max_bits)
     if block.size == 1 {
       table = table.merged(table, block.score, highest, width, edit budget)
-      prove every limit in 0..=highest { table.up_to(limit) == subsets_up_to(longer, limit) } by {
-        earlier.is_right_at(scores, highest, limit - block.score)
+      prove every limit in 0..=highest { table.up_to(limit) == start.up_to(longer, limit) } by {
+        earlier.is_right_at(start, scores, highest, limit - block.score)
       }
     } else {
-      most = min(block.size, highest / block.score)
-      var ways = List<Nat>()
-      for taken in 0..=most {
-        invariant ways.size == taken
-
-        ways.push(binomials.choose(block.size, taken, edit budget))
-      }
-
+      ways = ways_to_take(block.size, 0, highest / block.score, edit binomials, edit budget)
       table = table.extended(ways, block.score, highest, width, edit budget)
-      prove every limit in 0..=highest { table.up_to(limit) == subsets_up_to(longer, limit) } by {
-        earlier.mixes_binomials(scores, highest, ways, block, limit)
-        arrangements.tied_at_once(scores, block.score, block.size, most, limit)
+      prove every limit in 0..=highest { table.up_to(limit) == start.up_to(longer, limit) } by {
+        earlier.mixes_binomials(start, scores, highest, ways, block, limit)
+        start.tied_at_once(scores, block.score, block.size, ways.size - 1, limit)
       }
     }
   }
 
   table
 }
+
+// Lists the ways to take each number of `size` items, from `fewest` to `most` or to all of them.
+fn ways_to_take(
+  size: Size,
+  fewest: Size,
+  most: Int,
+  edit binomials: Binomials,
+  edit budget: Budget,
+) -> List<Nat> {
+  proved require fewest <= min(size, most)
+  claim if succeeds { result.size == min(size, most) - fewest + 1 }
+  claim if succeeds {
+    every i, ways in result { ways.value() == binomial(size, fewest + i) }
+  }
+
+  var ways = List<Nat>()
+  for taken in fewest..=min(size, most) {
+    invariant ways.size == taken - fewest
+
+    ways.push(binomials.choose(size, taken, edit budget))
+  }
+
+  ways
+}
+
+fn width_for(items: Size, max_bits: Size) -> Size { min(items, max_bits) / 64 + 1 }
 
 pub fn Distribution.size(self) -> Size { @totals.size }
 

@@ -1,7 +1,14 @@
 // Returns a table that has 201 totals, with four words for each count.
 fn wide_table() -> Distribution {
   var binomials = Binomials(), budget = Budget(1 << 40)
-  Distribution.of([Block { score: 2, size: 200 }], 1000, 200, edit binomials, edit budget)
+  Distribution.of(
+    Start.empty(),
+    [Block { score: 2, size: 200 }],
+    1000,
+    200,
+    edit binomials,
+    edit budget,
+  )
 }
 
 test "a merged table's memory is paid for" {

@@ -2,10 +2,11 @@
 // distributions are paired up, which is far less work than building the distribution of the whole.
 
 import big { Nat }
-import ./arrangements { raised, subsets_up_to }
+import ./arrangements { raised, repeated, subsets_up_to }
 import ./binomials { Binomials }
 import ./distribution { Block, Distribution, scores_of }
 import ./ranking { Tie, ranks_in }
+import ./starts { Start }
 import ./work { Budget }
 
 // The totals from `lowest` to `highest`, including both. It's empty if `highest` is lower.
@@ -41,15 +42,26 @@ pub fn count(
 
   if span.highest < span.lowest { return Nat.zero() }
 
-  // The largest block is cheapest to add to an empty table, and may need a half to itself.
-  if blocks.find_max_by(block => block.size) is some(largest) {
-    blocks.insert(0, blocks.remove(largest))
+  // The largest block is cheapest to start a table with, and may need a half to itself.
+  largest = match blocks.find_max_by(block => block.size) {
+    some(at) => blocks.remove(at)
+    none => Block { score: 1, size: 0 }
   }
 
-  middle = balanced_split(blocks, span.highest)
-  front = Distribution.of(blocks[..middle], span.highest, max_bits, edit binomials, edit budget)
-  back = Distribution.of(blocks[middle..], span.highest, max_bits, edit binomials, edit budget)
-  proof halves_make_whole(old blocks, blocks[..middle], blocks[middle..], front, back, span.highest)
+  start = start_toward(span.lowest, largest, blocks)
+  empty = Start.empty()
+
+  middle = balanced_split(largest, blocks, span.highest)
+  front =
+    Distribution.of(start, blocks[..middle], span.highest, max_bits, edit binomials, edit budget)
+  back =
+    Distribution.of(empty, blocks[middle..], span.highest, max_bits, edit binomials, edit budget)
+  proof halves_make_whole(blocks, middle, start, front, empty, back, span)
+  proof same_items(old blocks, largest, blocks)
+  proof span.order_is_ignored(
+    repeated(largest.score, largest.size) + scores_of(blocks),
+    scores_of(old blocks),
+  )
 
   // `pairs_up_to` multiplies for each entry of its first table, and only adds for the second.
   (small, large) = if front.size() <= back.size() { (front, back) } else { (back, front) }
@@ -58,10 +70,24 @@ pub fn count(
   up_to_end.checked_sub(before_start) else panic("a higher limit admits at least as many subsets")
 }
 
-// Returns where to cut the blocks so that the two tables are of about one size. Any cut gives the
-// same count.
-fn balanced_split(blocks: [Block], highest: Int) -> Size {
-  var front = Guess {}, back = Guess {}, start = 0, end = blocks.size
+// Leaves out the subsets that take so few of a block's items that they'd fall short of `lowest`,
+// even with all the others.
+fn start_toward(lowest: Int, block: Block, others: [Block]) -> Start {
+  proved require lowest >= 0
+  claim result.score == block.score and result.size == block.size
+  claim result.fewest == 0 or result.fewest * block.score + scores_of(others).sum() <= lowest
+  claim result.fewest * block.score <= lowest
+
+  proof total_score(others)
+  needed = lowest - others.sum(other => i128(other.score) * other.size)
+  fewest = if needed <= 0 { 0 } else { min(Int(needed) / block.score, block.size) }
+  Start { score: block.score, size: block.size, fewest }
+}
+
+// Returns where to cut the blocks so that the two tables are of about one size, if the front one
+// starts with `first`. Any cut gives the same count.
+fn balanced_split(first: Block, blocks: [Block], highest: Int) -> Size {
+  var front = Guess {}.adding(first, highest), back = Guess {}, start = 0, end = blocks.size
   while start < end {
     longer_front = front.adding(blocks[start], highest)
     longer_back = back.adding(blocks[end - 1], highest)
@@ -91,35 +117,63 @@ fn Guess.entries(self) -> F64 { min(@choices, @items * @items * @items) }
 // However the blocks are shared between two tables, pairing them up counts the subsets of them all.
 proof fn halves_make_whole(
   blocks: [Block],
-  first: [Block],
-  second: [Block],
+  middle: Int,
+  start: Start,
   front: Distribution,
+  empty: Start,
   back: Distribution,
-  highest: Int,
+  span: Span,
 ) {
-  require is_permutation(first + second, blocks)
-  require front.is_of(scores_of(first), highest), back.is_of(scores_of(second), highest)
-  claim every limit in -1..=highest {
-    front.pairs(back, limit) == subsets_up_to(scores_of(blocks), limit)
-      and back.pairs(front, limit) == subsets_up_to(scores_of(blocks), limit)
-  } by {
-    same_items(blocks, second, first)
-    front.pairs_are_subsets(back, scores_of(first), scores_of(second), highest, limit)
-    back.pairs_are_subsets(front, scores_of(second), scores_of(first), highest, limit)
-    arrangements.order_is_ignored(scores_of(first) + scores_of(second), scores_of(blocks), limit)
+  require 0 <= middle <= blocks.size, span.lowest <= span.highest, empty.size == 0
+  require start.fewest == 0 or start.fewest * start.score + scores_of(blocks).sum() <= span.lowest
+
+  spec first = scores_of(blocks[..middle])
+  spec second = scores_of(blocks[middle..])
+
+  require front.is_of(start, first, span.highest), back.is_of(empty, second, span.highest)
+
+  spec whole = span.subsets(repeated(start.score, start.size) + scores_of(blocks))
+  claim front.pairs(back, span.highest) - front.pairs(back, span.lowest - 1) == whole
+  claim back.pairs(front, span.highest) - back.pairs(front, span.lowest - 1) == whole
+
+  scores_by_halves(blocks, middle)
+  front.pairs_are_subsets(back, start, first, empty, second, span.highest, span.highest)
+  front.pairs_are_subsets(back, start, first, empty, second, span.highest, span.lowest - 1)
+  front.either_can_go_first(back, span.highest)
+  front.either_can_go_first(back, span.lowest - 1)
+  start.loses_nothing(scores_of(blocks), span.lowest - 1, span.highest)
+}
+
+proof fn scores_by_halves(blocks: [Block], middle: Int) {
+  require 0 <= middle <= blocks.size
+  claim scores_of(blocks[..middle]) + scores_of(blocks[middle..]) == scores_of(blocks)
+
+  if middle < blocks.size { scores_by_halves(blocks[..blocks.size - 1], middle) }
+}
+
+proof fn total_score(blocks: [Block]) {
+  claim scores_of(blocks).sum() == blocks.sum(block => block.score * block.size)
+
+  if blocks.last() is some(last) {
+    total_score(blocks[..blocks.size - 1])
+    prove repeated(last.score, last.size).sum() == last.score * last.size
   }
 }
 
-proof fn same_items(blocks: [Block], first: [Block], second: [Block]) {
-  require is_permutation(first + second, blocks)
-  claim is_permutation(scores_of(first) + scores_of(second), scores_of(blocks))
+proof fn same_items(blocks: [Block], first: Block, others: [Block]) {
+  require is_permutation([first] + others, blocks) or blocks.size + others.size + first.size == 0
 
-  halves = scores_of(first) + scores_of(second)
-  prove every score in halves + scores_of(blocks) {
-    halves.count_of(score) == scores_of(blocks).count_of(score)
+  spec moved = repeated(first.score, first.size) + scores_of(others)
+  claim is_permutation(moved, scores_of(blocks))
+
+  prove every score in moved + scores_of(blocks) {
+    moved.count_of(score) == scores_of(blocks).count_of(score)
   } by {
-    distribution.items_with_score(first, score)
-    distribution.items_with_score(second, score)
+    distribution.items_with_score([first], score)
+    distribution.items_with_score([first] + others, score)
+    prove scores_of([first]) == repeated(first.score, first.size)
+    prove moved.count_of(score) == scores_of([first] + others).count_of(score)
+    distribution.items_with_score(others, score)
     distribution.items_with_score(blocks, score)
   }
 }

@@ -44,6 +44,17 @@ test "it agrees when counts grow to several words" {
   expect found.limbs.size >= 5
 }
 
+test "it agrees when a subset needs most of one large block" (
+  drawn: Drawn,
+  score: Score,
+  lowest: u8,
+  width: u8,
+) {
+  blocks = blocks_of(drawn) + [Block { score, size: 70 }]
+  span = Span { lowest: 4 * Int(lowest), highest: 4 * Int(lowest) + width }
+  expect metered(blocks, span).0 == plain_count(blocks, span)
+}
+
 test "it gives up only if the work doesn't fit" (drawn: Drawn, highest: u8) {
   blocks = blocks_of(drawn)
   span = Span { lowest: 0, highest }

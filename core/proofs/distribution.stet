@@ -83,30 +83,40 @@ proof fn Distribution.mixes_none_below_zero(self, ways: [Nat], score: Int, limit
 }
 
 // A table is right below zero too, where it has nothing.
-proof fn Distribution.is_right_at(self, scores: [Int], highest: Int, limit: Int) {
-  require @is_of(scores, highest), limit <= highest
-  claim @up_to(limit) == subsets_up_to(scores, limit)
+proof fn Distribution.is_right_at(self, start: Start, scores: [Int], highest: Int, limit: Int) {
+  require @is_of(start, scores, highest), limit <= highest
+  claim @up_to(limit) == start.up_to(scores, limit)
 
-  if limit < 0 { arrangements.none_below_zero(scores, limit) }
+  if limit < 0 { start.none_below_zero(scores, limit) }
 }
 
 proof fn Distribution.mixes_binomials(
   self,
+  start: Start,
   scores: [Int],
   highest: Int,
   ways: [Nat],
   block: Block,
   limit: Int,
 ) {
-  require @is_of(scores, highest), limit <= highest
+  require @is_of(start, scores, highest), limit <= highest
   require every k, count in ways { count.value() == binomial(block.size, k) }
   claim @mixed(ways, block.score, limit)
-    == arrangements.with_tied(scores, block.score, block.size, ways.size - 1, limit)
+    == start.with_tied(scores, block.score, block.size, ways.size - 1, limit)
 
   if ways.size > 0 {
-    @mixes_binomials(scores, highest, ways[..ways.size - 1], block, limit)
-    @is_right_at(scores, highest, limit - (ways.size - 1) * block.score)
+    @mixes_binomials(start, scores, highest, ways[..ways.size - 1], block, limit)
+    @is_right_at(start, scores, highest, limit - (ways.size - 1) * block.score)
   }
+}
+
+// This table has one subset, whose total is the start's lowest.
+proof fn Distribution.mixes_start(self, start: Start, ways: [Nat], limit: Int) {
+  require @totals == [start.lowest()], count_at(@counts, @width, 0) == 1
+  require every i, count in ways { count.value() == binomial(start.size, start.fewest + i) }
+  claim @mixed(ways, start.score, limit) == start.takes(start.fewest + ways.size - 1, limit)
+
+  if ways.size > 0 { @mixes_start(start, ways[..ways.size - 1], limit) }
 }
 
 // Adds up the first n counts.
@@ -128,27 +138,66 @@ spec fn Distribution.paired(self, n: Int, other: Distribution, limit: Int) -> In
     + count_at(@counts, @width, n - 1) * other.up_to(limit - @totals[n - 1])
 }
 
-// The same, with the subsets of some items in place of a table.
+// The same, with just the first m totals of the other table.
+spec fn Distribution.both_paired(self, n: Int, other: Distribution, m: Int, limit: Int) -> Int {
+  if n <= 0 or n > @totals.size { return 0 }
+  @both_paired(n - 1, other, m, limit)
+    + count_at(@counts, @width, n - 1) * other.first(m, limit - @totals[n - 1])
+}
+
+proof fn Distribution.pairs_one_more(self, n: Int, other: Distribution, m: Int, limit: Int) {
+  require n <= @totals.size, 0 <= m <= other.totals.size
+  claim @both_paired(n, other, m, limit)
+    == if m == 0 {
+      0
+    } else {
+      @both_paired(n, other, m - 1, limit)
+        + count_at(other.counts, other.width, m - 1) * @first(n, limit - other.totals[m - 1])
+    }
+
+  claim @both_paired(n, other, other.totals.size, limit) == @paired(n, other, limit)
+
+  if n > 0 { @pairs_one_more(n - 1, other, m, limit) }
+}
+
+pub proof fn Distribution.either_can_go_first(self, other: Distribution, limit: Int) {
+  claim @pairs(other, limit) == other.pairs(self, limit)
+
+  @pairs_by_other(other, other.totals.size, limit)
+  @pairs_one_more(@totals.size, other, 0, limit)
+}
+
+proof fn Distribution.pairs_by_other(self, other: Distribution, m: Int, limit: Int) {
+  require 0 <= m <= other.totals.size
+  claim @both_paired(@totals.size, other, m, limit) == other.paired(m, self, limit)
+
+  @pairs_one_more(@totals.size, other, m, limit)
+  if m > 0 { @pairs_by_other(other, m - 1, limit) }
+}
+
+// As `paired`, with the subsets of some items in place of a table.
 spec fn Distribution.joined(self, n: Int, scores: [Int], limit: Int) -> Int {
   if n <= 0 or n > @totals.size { return 0 }
   @joined(n - 1, scores, limit)
-    + count_at(@counts, @width, n - 1) * subsets_up_to(scores, limit - @totals[n - 1])
+    + count_at(@counts, @width, n - 1) * arrangements.subsets_up_to(scores, limit - @totals[n - 1])
 }
 
 proof fn Distribution.paired_is_joined(
   self,
   n: Int,
   other: Distribution,
+  bare: Start,
   theirs: [Int],
   highest: Int,
   limit: Int,
 ) {
-  require other.is_of(theirs, highest), limit <= highest, n <= @totals.size
+  require bare.size == 0, other.is_of(bare, theirs, highest), limit <= highest, n <= @totals.size
   claim @paired(n, other, limit) == @joined(n, theirs, limit)
 
   if n > 0 {
-    @paired_is_joined(n - 1, other, theirs, highest, limit)
-    other.is_right_at(theirs, highest, limit - @totals[n - 1])
+    @paired_is_joined(n - 1, other, bare, theirs, highest, limit)
+    other.is_right_at(bare, theirs, highest, limit - @totals[n - 1])
+    bare.adds_nothing(theirs, limit - @totals[n - 1])
   }
 }
 
@@ -165,17 +214,24 @@ proof fn Distribution.joins_one_more(self, n: Int, scores: [Int], limit: Int) {
   if n > 0 { @joins_one_more(n - 1, scores, limit) }
 }
 
-proof fn Distribution.joins_all(self, mine: [Int], theirs: [Int], highest: Int, limit: Int) {
-  require @is_of(mine, highest), limit <= highest, every score in theirs { score >= 0 }
-  claim @joined(@totals.size, theirs, limit) == subsets_up_to(mine + theirs, limit)
+proof fn Distribution.joins_all(
+  self,
+  start: Start,
+  mine: [Int],
+  theirs: [Int],
+  highest: Int,
+  limit: Int,
+) {
+  require @is_of(start, mine, highest), limit <= highest, every score in theirs { score >= 0 }
+  claim @joined(@totals.size, theirs, limit) == start.up_to(mine + theirs, limit)
 
   @joins_one_more(@totals.size, theirs, limit)
   if theirs.last() is some(last) {
     rest = theirs[..theirs.size - 1]
-    @joins_all(mine, rest, highest, limit)
-    @joins_all(mine, rest, highest, limit - last)
+    @joins_all(start, mine, rest, highest, limit)
+    @joins_all(start, mine, rest, highest, limit - last)
   } else {
-    @is_right_at(mine, highest, limit)
+    @is_right_at(start, mine, highest, limit)
   }
 }
 
@@ -183,17 +239,20 @@ proof fn Distribution.joins_all(self, mine: [Int], theirs: [Int], highest: Int, 
 pub proof fn Distribution.pairs_are_subsets(
   self,
   other: Distribution,
+  start: Start,
   mine: [Int],
+  bare: Start,
   theirs: [Int],
   highest: Int,
   limit: Int,
 ) {
-  require @is_of(mine, highest), other.is_of(theirs, highest), limit <= highest
-  claim @pairs(other, limit) == subsets_up_to(mine + theirs, limit)
+  require @is_of(start, mine, highest), other.is_of(bare, theirs, highest), limit <= highest
+  require bare.size == 0
+  claim @pairs(other, limit) == start.up_to(mine + theirs, limit)
 
   // The other table stands for its items, which can then be added one at a time.
-  @paired_is_joined(@totals.size, other, theirs, highest, limit)
-  @joins_all(mine, theirs, highest, limit)
+  @paired_is_joined(@totals.size, other, bare, theirs, highest, limit)
+  @joins_all(start, mine, theirs, highest, limit)
 }
 
 pub proof fn items_with_score(blocks: [Block], score: Int) {
