@@ -56,8 +56,16 @@ clock, so the same data gets the same answer on any machine. The default of 500,
 1.5 seconds and 330 MB on the worst data that we found, apart from sorting it. That's a measurement
 and not a cap, and both grow with the limit.
 
-These sizes were exact on all the random samples that we drew. They're a guide and not a promise,
-since the work depends on just where the ties fall.
+At the default limit, these three shapes are **always exact,** whatever the alternative and whichever
+sample comes first:
+- **Rank-sum, where all but at most 20 of the values are one tie,** for up to 20,000 in each sample,
+  or up to 5,000 against up to 500,000. The others may tie or differ, on either side of it.
+- **Kruskal-Wallis on three groups** of up to 10,000 each, equal or not, where there are only two
+  different values and one of them occurs at most 20 times.
+- **Rank-sum of one value** against up to 1,000,000 others, tied or not.
+
+For other data, these sizes were exact on all the random samples that we drew. They're a guide and
+not a promise, since the work depends on just where the ties fall.
 
 | Test | No ties | Some ties | Only a few levels |
 |-|-|-|-|
@@ -82,13 +90,14 @@ half a rank, and Kruskal-Wallis uses chi-squared. All three allow for ties. A `w
 always approximates.
 
 **Don't rely on an approximation for rare events, for a tiny group or far out in the tail.** Large
-samples don't make it right, so raise the limit until the result is exact:
+samples don't make it right, so raise the limit until the result is exact. These lie beyond the three
+shapes above, and four times the default is enough for them:
 
 | Rank-sum test of | By default | Exact |
 |-|-|-|
-| 4 events in 20,000 against none in 20,000 | 0.0455 | 0.125 |
-| 1 event in 5,000 against 1 in 500,000 | 2.55e-12 | 0.0197 |
-| 1 value above 50,000 different ones | 0.0833 | 0.00004 |
+| 4 events in 50,000 against none in 50,000 | 0.0455 | 0.125 |
+| 1 event in 20,000 against 1 in 2,000,000 | 2.55e-12 | 0.0197 |
+| 2 values above 20,000 different ones | 0.0143 | 1e-8 |
 
 ## What's proved, and what's tested
 proved.stet states the main claims. They're about calls that return or fail, and don't rule out a
@@ -120,7 +129,8 @@ them in order. Ranking that many never gives ranks that it contradicts, since ea
 Checked on every call: an exact p-value is above 0 and at most 1, and no count overflows its words.
 
 Only tested:
-- that small samples get an exact result, since the claims would let every count run out of work
+- that small samples and the three promised shapes get an exact result, since the claims would let
+  every count run out of work. When they do get one, the proofs above cover it.
 - that good data causes no panic, and that other types and comparisons work, which includes
   `signed_rank` refusing a NaN and the checks of a comparison above 200 values
 - the approximations, U, H, the positive rank total and the mean ranks, against the textbook's
