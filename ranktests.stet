@@ -62,6 +62,9 @@ pub fn rank_sum<T>(
   }
 
   claim if fails :not_an_order { not ranking.is_order(first + second, at_most) }
+  claim if succeeds {
+    every value in first + second { at_most(value, value) }
+  }
 
   if first.is_empty() { fail :empty_sample(0) }
   if second.is_empty() { fail :empty_sample(1) }
@@ -123,6 +126,9 @@ pub fn kruskal_wallis<T>(
   }
 
   claim if fails :not_an_order { not ranking.is_order(values, at_most) }
+  claim if succeeds {
+    every value in values { at_most(value, value) }
+  }
 
   if samples.size < 2 { fail :too_few_samples }
   if samples.find_where(sample => sample.is_empty()) is some(at) { fail :empty_sample(at) }

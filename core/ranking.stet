@@ -22,6 +22,9 @@ type Entry<T> { value: read T, origin: Int }
 pub fn ranks<T>(values: [T], at_most: fn(T, T) -> Bool) -> List<Int> fails NotAnOrder {
   claim if succeeds { result.size == values.size }
   claim if is_order(values, at_most) { succeeds and result == ranks_by(values, at_most) }
+  claim if succeeds {
+    every value in values { at_most(value, value) }
+  }
 
   // The comparison never contradicts the ranks of up to 200 values.
   claim if succeeds and values.size <= 200 { agrees_with(values, result, at_most) }
@@ -52,6 +55,9 @@ fn is_agreed<T>(values: [T], ranks: [Int], at_most: fn(T, T) -> Bool) -> Bool {
 fn ranks_by_sorting<T>(values: [T], at_most: fn(T, T) -> Bool) -> List<Int> fails NotAnOrder {
   claim if succeeds { result.size == values.size }
   claim if is_order(values, at_most) { succeeds and result == ranks_by(values, at_most) }
+  claim if succeeds {
+    every value in values { at_most(value, value) }
+  }
 
   // This finds every NaN, which a strict comparison couldn't tell from a tie.
   if values.any(value => not at_most(value, value)) { fail NotAnOrder {} }
