@@ -61,7 +61,14 @@ pub fn rank_sum<T>(
     result.is_right_for(their_ranks, first.size, alternative)
   }
 
-  claim if fails :not_an_order { not ranking.is_order(first + second, at_most) }
+  claim if first.is_empty() {
+    fails :empty_sample(0)
+  } else if second.is_empty() {
+    fails :empty_sample(1)
+  } else {
+    succeeds or (fails :not_an_order and not ranking.is_order(first + second, at_most))
+  }
+
   claim if succeeds {
     every value in first + second { at_most(value, value) }
   }
@@ -125,7 +132,14 @@ pub fn kruskal_wallis<T>(
     result.is_right_for(their_ranks, samples.map(sample => sample.size))
   }
 
-  claim if fails :not_an_order { not ranking.is_order(values, at_most) }
+  claim if samples.size < 2 {
+    fails :too_few_samples
+  } else if samples.find_where(sample => sample.is_empty()) is some(at) {
+    fails :empty_sample(at)
+  } else {
+    succeeds or (fails :not_an_order and not ranking.is_order(values, at_most))
+  }
+
   claim if succeeds {
     every value in values { at_most(value, value) }
   }
