@@ -107,11 +107,7 @@ fn Entry.walked_to(take self, n: Size, k: Size, edit budget: Budget) -> Entry {
 
   budget.spend(i128(@moves_to(n, k)) * move_steps(most_words(@n, max(@k, k))))
   var entry = self
-  while entry.moves_to(n, k) > 0 {
-    invariant entry.n >= n
-
-    entry = entry.toward(n, k)
-  }
+  while entry.moves_to(n, k) > 0 { entry = entry.toward(n, k) }
 
   entry
 }
@@ -125,9 +121,11 @@ fn Entry.toward(self, n: Size, k: Size) -> Entry {
     proof along_row(@n, @k + 1)
     @neighbor(@n, @k + 1, @n - @k, @k + 1)
   } else if k < @k {
+    // A move left undoes a move right.
     proof along_row(@n, @k)
     @neighbor(@n, @k - 1, @k, @n - @k + 1)
   } else {
+    // Of the ways to choose k of n things, (n - k) / n leave out the last.
     proof along_column(@n, @k)
     @neighbor(@n - 1, @k, @n - @k, @n)
   }
@@ -138,6 +136,7 @@ fn Entry.neighbor(self, n: Size, k: Size, times: Size, over: Size) -> Entry {
   proved require k <= n, over > 0, binomial(n, k) * over == binomial(@n, @k) * times
   claim result.n == n and result.k == k
 
+  // The division leaves no remainder.
   proof big.division_is_unique(binomial(@n, @k) * times, over, binomial(n, k), 0)
   product = @ways.mul(Nat.from_u64(u64(times)))
   division = product.long_div_rem(Nat.from_u64(u64(over))) else panic("no move divides by 0")

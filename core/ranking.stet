@@ -30,7 +30,6 @@ pub fn ranks<T>(values: [T], at_most: fn(T, T) -> Bool) -> List<Int> fails NotAn
   claim if succeeds and values.size <= 200 { agrees_with(values, result, at_most) }
 
   found = ranks_by_sorting(values, at_most)
-  proof if is_order(values, at_most) { order_agrees_with_its_ranks(values, at_most) }
   if values.size <= max_fully_checked and not is_agreed(values, found, at_most) {
     fail NotAnOrder {}
   }
@@ -84,8 +83,6 @@ fn ranks_by_sorting<T>(values: [T], at_most: fn(T, T) -> Bool) -> List<Int> fail
   } by {
     prove every place, entry in entries {
       sorted_ranks[place] == doubled_rank(values, entry.value, at_most)
-    } by {
-      sorting_keeps_rank(entries, unsorted, values, entry, at_most)
     }
   }
 
@@ -102,7 +99,6 @@ fn ranks_of_sorted<T>(values: [T], at_most: fn(T, T) -> Bool) -> List<Int> fails
 
   var found = List<Int>()
   for place, last in values {
-    invariant found.size <= place and (place < values.size or found.size == place)
     invariant if is_valid and place < values.size { at_most(values[place], values[found.size]) }
     invariant if is_valid and place < values.size {
       every i in 0..found.size { not at_most(values[found.size], values[i]) }
@@ -219,27 +215,6 @@ spec fn is_rising<T: Exact>(values: [T], at_most: fn(T, T) -> Bool) -> Bool {
   }
 }
 
-proof fn order_agrees_with_its_ranks<T: Exact>(values: [T], at_most: fn(T, T) -> Bool) {
-  require is_order(values, at_most)
-  claim agrees_with(values, ranks_by(values, at_most), at_most)
-
-  prove every a in values {
-    every b in values {
-      at_most(a, b) == (doubled_rank(values, a, at_most) <= doubled_rank(values, b, at_most))
-    }
-  } by {
-    if at_most(a, b) {
-      prove values.count(other => at_most(other, a)) <= values.count(other => at_most(other, b))
-      prove values.count(other => not at_most(a, other))
-        <= values.count(other => not at_most(b, other))
-    } else {
-      prove values.count(other => at_most(other, b)) < values.count(other => at_most(other, a))
-      prove values.count(other => not at_most(b, other))
-        <= values.count(other => not at_most(a, other))
-    }
-  }
-}
-
 proof fn rank_in_run<T: Exact>(
   values: [T],
   value: T,
@@ -251,22 +226,4 @@ proof fn rank_in_run<T: Exact>(
   require every i, other in values { at_most(value, other) == (i >= start) }
   require every i, other in values { at_most(other, value) == (i < end) }
   claim doubled_rank(values, value, at_most) == start + 1 + end
-}
-
-proof fn sorting_keeps_rank<T>(
-  sorted: [Entry<T>],
-  unsorted: [Entry<T>],
-  values: [T],
-  entry: Entry<T>,
-  at_most: fn(T, T) -> Bool,
-) {
-  require is_permutation(sorted, unsorted), unsorted.size == values.size
-  require every i, each_entry in unsorted { identical(each_entry.value, values[i]) }
-  claim doubled_rank(sorted, entry, (a, b) => at_most(a.value, b.value))
-    == doubled_rank(values, entry.value, at_most)
-
-  prove unsorted.count(other => at_most(other.value, entry.value))
-    == values.count(other => at_most(other, entry.value))
-  prove unsorted.count(other => not at_most(entry.value, other.value))
-    == values.count(other => not at_most(entry.value, other))
 }

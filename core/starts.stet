@@ -121,6 +121,8 @@ pub proof fn Start.loses_nothing(self, scores: [Int], low: Int, high: Int) {
     @takes_all_that_pass(bare, @size, low, high)
     bare.tied_at_once([], @score, @size, @size, low)
     bare.tied_at_once([], @score, @size, @size, high)
+
+    // With no start, those are counts of plain subsets, at both ends.
     bare.adds_nothing(all, low)
     bare.adds_nothing(all, high)
   }

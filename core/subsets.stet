@@ -139,6 +139,8 @@ proof fn halves_make_whole(
   scores_by_halves(blocks, middle)
   front.pairs_are_subsets(back, start, first, empty, second, span.highest, span.highest)
   front.pairs_are_subsets(back, start, first, empty, second, span.highest, span.lowest - 1)
+
+  // The smaller table goes first, at both ends of the span.
   front.either_can_go_first(back, span.highest)
   front.either_can_go_first(back, span.lowest - 1)
   start.loses_nothing(scores_of(blocks), span.lowest - 1, span.highest)
@@ -154,10 +156,7 @@ proof fn scores_by_halves(blocks: [Block], middle: Int) {
 proof fn total_score(blocks: [Block]) {
   claim scores_of(blocks).sum() == blocks.sum(block => block.score * block.size)
 
-  if blocks.last() is some(last) {
-    total_score(blocks[..blocks.size - 1])
-    prove repeated(last.score, last.size).sum() == last.score * last.size
-  }
+  if blocks.last() is some(last) { total_score(blocks[..blocks.size - 1]) }
 }
 
 proof fn same_items(blocks: [Block], first: Block, others: [Block]) {
@@ -171,9 +170,9 @@ proof fn same_items(blocks: [Block], first: Block, others: [Block]) {
   } by {
     distribution.items_with_score([first], score)
     distribution.items_with_score([first] + others, score)
-    prove scores_of([first]) == repeated(first.score, first.size)
-    prove moved.count_of(score) == scores_of([first] + others).count_of(score)
     distribution.items_with_score(others, score)
+
+    // How often a score occurs is a sum over the blocks, which their order can't change.
     distribution.items_with_score(blocks, score)
   }
 }

@@ -164,7 +164,6 @@ pub proof fn Distribution.either_can_go_first(self, other: Distribution, limit: 
   claim @pairs(other, limit) == other.pairs(self, limit)
 
   @pairs_by_other(other, other.totals.size, limit)
-  @pairs_one_more(@totals.size, other, 0, limit)
 }
 
 proof fn Distribution.pairs_by_other(self, other: Distribution, m: Int, limit: Int) {
