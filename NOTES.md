@@ -2,11 +2,12 @@
 
 ## Rules that must always hold
 1. Only the order of my values matters. Relabeling them in a way that keeps their order leaves an
-   unpaired test's result identical.
+   unpaired test's result identical, and a comparison in pairs too.
 2. Values that tie share the average of the ranks that they cover.
-3. An exact p-value is the number of arrangements at least as extreme as mine, over the number of
-   all arrangements, with the ties just as they fell. Nothing in it is rounded or overflows.
-4. I get an approximation only if counting would pass the work limit, and it always says so.
+3. A test's exact p-value is the number of arrangements at least as extreme as mine, over the number
+   of all arrangements, with the ties just as they fell. Nothing in it is rounded or overflows.
+4. A test gives me an approximation only if counting would pass the work limit, and it always says
+   so.
 5. Wins, ties and losses count each pair once, for the right side.
 6. Data that can't be ranked, such as a NaN or an empty sample, is refused and not given a p-value.
    Any other data is accepted. With at most 200 values in all, I never get ranks that my comparison
@@ -20,13 +21,23 @@
    - Kruskal-Wallis on three groups of up to 10,000 each, with only two different values, of which
      one occurs at most 20 times
    - rank-sum of one value against up to 1,000,000 others
+9. An adjusted p-value is labeled exact just when all the p-values adjusted with it are, and then
+   it's exactly Holm's figure, whatever their order.
+10. An adjusted p-value is never below its own p-value, or above 1.
+11. When samples are compared in pairs, a pair's own result is always the rank-sum test's, with my
+    alternative and my whole work limit.
 
 ## Other rules
 - A two-sided test counts the totals that are at least as far from the mean as the observed one. It
   doesn't double the smaller tail, which can differ when ties make the distribution lopsided.
 - A paired difference of zero is left out before ranking, as Wilcoxon did, and reported as a tie.
 - If every value ties, or every difference is zero, the p-value is 1 and H is 0.
-- An exact ratio isn't reduced: its second count is always the number of all arrangements.
+- A test's exact ratio isn't reduced: its second count is always the number of all arrangements.
+- An exact p-value that's adjusted with approximate ones is first rounded up to a float, so that
+  rounding can't break rule 10. One too small for a float becomes the least float above 0.
+- Comparing in pairs fails with the first of these that applies: fewer than two samples, an empty
+  sample, a control that isn't a sample's position, and values that can't be put in order. That last
+  means that Kruskal-Wallis would refuse them together, or rank-sum a pair that's compared.
 - On two samples, an exact Kruskal-Wallis p-value is the two-sided rank-sum one. Their approximations
   differ a little, since only the rank-sum's has a continuity correction.
 - A p-value prints with three significant digits, or as "<1e-300". One too small for a float has a
