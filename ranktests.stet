@@ -6,6 +6,7 @@
 
 pub module
 
+import ./core/holm
 import ./core/kruskal_wallis as many_samples
 import ./core/matchup
 import ./core/p_value
@@ -28,7 +29,12 @@ pub type SignedRank = paired.SignedRank
 pub const default_work_limit = 500_000_000
 
 // Why some data can't be tested. Positions count from 0.
-pub type Problem = too_few_samples | empty_sample(Int) | not_a_number(Int) | not_an_order
+pub type Problem =
+  | too_few_samples
+  | empty_sample(Int)
+  | not_a_number(Int)
+  | not_an_order
+  | not_a_p_value(Int)
 
 pub Problem is Shown {
   fn text(self) -> Text {
@@ -38,6 +44,7 @@ pub Problem is Shown {
       :not_a_number(position) => "the difference at position {position} is a NaN"
       :not_an_order =>
         "the values can't be put in order: compare with <= and not <, " + "and leave out any NaN"
+      :not_a_p_value(position) => "the p-value at position {position} isn't a number from 0 to 1"
     }
   }
 }
@@ -156,4 +163,12 @@ pub fn kruskal_wallis<T>(
   prove identical(pool, values)
   prove if ranking.is_order(values, at_most) { ranks == their_ranks }
   many_samples.of_ranks(ranks, samples.map(sample => sample.size), work_limit)
+}
+
+// Adjusts the p-values of several tests by Holm's method, and returns each in its place. If all are
+// exact, so are the results. If any is approximate, they all are.
+pub fn adjust(p_values: [PValue]) -> List<PValue> fails Problem {
+  if p_values.find_where(p => not holm.is_valid(p)) is some(at) { fail :not_a_p_value(at) }
+
+  holm.adjust(p_values)
 }

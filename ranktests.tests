@@ -4,4 +4,5 @@ test "a problem says what to mend" {
   expect "{Problem.not_a_number(0)}" == "the difference at position 0 is a NaN"
   expect "{Problem.not_an_order}"
     == "the values can't be put in order: compare with <= and not <, and leave out any NaN"
+  expect "{Problem.not_a_p_value(2)}" == "the p-value at position 2 isn't a number from 0 to 1"
 }

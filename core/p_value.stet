@@ -4,11 +4,12 @@ import big { Nat }
 import ./work { Budget, OverLimit }
 
 // Of `all` the arrangements that luck could have produced, `extreme` are at least as extreme as the
-// observed one, which is among them. The ratio isn't reduced.
+// observed one, which is among them. The ratio isn't reduced. Once it's adjusted, only its value
+// means anything.
 pub data Ratio { extreme: Nat, all: Nat } where not extreme.is_zero() and extreme.compare(all) <= 0
 
 // The chance of so extreme a result by luck. It's approximate only if counting would have passed
-// the work limit.
+// the work limit, or if it was adjusted along with one that's approximate.
 pub type PValue = exact(Ratio) | approximate(F64)
 
 // Returns the p-value as a number from 0 to 1. An exact one is rounded to the nearest F64.

@@ -1,7 +1,8 @@
 // The tests as a textbook defines them, by trying every arrangement. Nothing here calls the
 // package's code, and ranks are plain floats, which hold halves exactly.
 
-import ranktests { Alternative, PValue }
+import big { Nat }
+import ranktests { Alternative, PValue, Ratio }
 
 // With five grades, most samples have ties.
 pub type Grade = Int where 1 <= it <= 5
@@ -12,6 +13,19 @@ pub fn counts(p: PValue) -> Text {
     :exact(ratio) => "{ratio.extreme}/{ratio.all}"
     :approximate(_) => "approximate"
   }
+}
+
+pub fn exact(extreme: Int, all: Int) -> PValue {
+  :exact(Ratio { extreme: Nat.from_u64(u64(extreme)), all: Nat.from_u64(u64(all)) })
+}
+
+// Returns an exact p-value in its lowest terms, as in "1/35".
+pub fn reduced(p: PValue) -> Text {
+  :exact(ratio) = p else return "approximate"
+  common = ratio.extreme.gcd(ratio.all)
+  [ratio.extreme, ratio.all]
+    .map(n => "{n.div_rem(common)?.quotient else panic("it isn't 0")}")
+    .join("/")
 }
 
 // Says whether p is approximate, and right to ten digits.
@@ -159,4 +173,13 @@ pub fn approximate_signed_rank(differences: List<Int>, alternative: Alternative)
   n = F64(magnitudes.size)
   variance = n * (n + 1.0) * (2.0 * n + 1.0) / 24.0 - tie_term(magnitudes) / 48.0
   normal_tail(positive_rank_total(differences) - n * (n + 1.0) / 4.0, variance, alternative)
+}
+
+// Holm's figures for p-values that are so many parts of a whole, in those same parts. It sorts
+// nothing: a p-value is multiplied by the number of those that are at least as high.
+pub fn holm(parts: [Int], whole: Int) -> List<Int> {
+  parts.map(own => {
+    products = parts.filter(p => p <= own).map(p => p * parts.count(other => other >= p))
+    min(products.max() else panic("it's at most itself"), whole)
+  })
 }
