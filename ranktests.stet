@@ -10,6 +10,7 @@ import ./core/holm
 import ./core/kruskal_wallis as many_samples
 import ./core/matchup
 import ./core/p_value
+import ./core/pairs
 import ./core/rank_sum as two_samples
 import ./core/ranking
 import ./core/signed_rank as paired
@@ -19,6 +20,7 @@ import ./core/work { Budget }
 pub type Alternative = tails.Alternative
 pub type KruskalWallis = many_samples.KruskalWallis
 pub type Matchup = matchup.Matchup
+pub type Pair = pairs.Pair
 pub type PValue = p_value.PValue
 pub type Ratio = p_value.Ratio
 pub type RankSum = two_samples.RankSum
@@ -154,13 +156,7 @@ pub fn kruskal_wallis<T>(
   if samples.size < 2 { fail :too_few_samples }
   if samples.find_where(sample => sample.is_empty()) is some(at) { fail :empty_sample(at) }
 
-  var pool = List<read T>()
-  for sample in samples {
-    for value in sample { pool.push(value) }
-  }
-
-  ranks = ranking.ranks(pool, (a, b) => at_most(a, b)) catch _ { fail :not_an_order }
-  prove identical(pool, values)
+  ranks = pooled_ranks(samples, at_most)
   prove if ranking.is_order(values, at_most) { ranks == their_ranks }
   many_samples.of_ranks(ranks, samples.map(sample => sample.size), work_limit)
 }
@@ -171,4 +167,44 @@ pub fn adjust(p_values: [PValue]) -> List<PValue> fails Problem {
   if p_values.find_where(p => not holm.is_valid(p)) is some(at) { fail :not_a_p_value(at) }
 
   holm.adjust(p_values)
+}
+
+// Says which samples differ, by a rank-sum test of each pair, with the p-values adjusted together.
+// Each pair is ranked by itself, and gets the whole work limit.
+pub fn pairwise<T>(
+  samples: [List<T>],
+  at_most: fn(T, T) -> Bool,
+  alternative: Alternative = :two_sided,
+  work_limit: Size = default_work_limit,
+) -> List<Pair> fails Problem {
+  if samples.size < 2 { fail :too_few_samples }
+  if samples.find_where(sample => sample.is_empty()) is some(at) { fail :empty_sample(at) }
+
+  // Any two samples can be in order when all of them together aren't.
+  _ = pooled_ranks(samples, at_most)
+
+  positions = pairs.positions(samples.size)
+  tests = positions.map(((first, second)) => {
+    rank_sum(samples[first], samples[second], at_most, alternative, work_limit)
+  })
+
+  adjusted = holm.adjust(tests.map(found => found.p_value))
+  List.filled_by(positions.size, i => Pair {
+    first: positions[i].0,
+    second: positions[i].1,
+    p_value: tests[i].p_value,
+    adjusted: adjusted[i],
+    matchup: tests[i].matchup,
+    statistic: tests[i].statistic,
+  })
+}
+
+// Ranks the values of all the samples together, one sample after another.
+fn pooled_ranks<T>(samples: [List<T>], at_most: fn(T, T) -> Bool) -> List<Int> fails Problem {
+  var pool = List<read T>()
+  for sample in samples {
+    for value in sample { pool.push(value) }
+  }
+
+  ranking.ranks(pool, (a, b) => at_most(a, b)) catch _ { fail :not_an_order }
 }

@@ -39,6 +39,12 @@ test "nor can they as three groups" {
   expect ranktests.kruskal_wallis(groups, loses_or_draws) fails :not_an_order
 }
 
+test "nor in pairs, though any two of them can be" {
+  groups: List<List<Throw>> = [[:rock], [:paper], [:scissors]]
+  expect ranktests.pairwise(groups, loses_or_draws) fails :not_an_order
+  expect ranktests.rank_sum(groups[each(0..3)], groups[each(0..3)], loses_or_draws) succeeds
+}
+
 test "rock and paper alone can be" {
   found = ranktests.rank_sum([Throw.rock, Throw.rock], [Throw.paper, Throw.paper], loses_or_draws)
   expect counts(found.p_value) == "2/6"
@@ -97,5 +103,16 @@ test "among 200 values, one wrong answer is found" (x: Place, y: Place, limit: u
     [copy values[..60], copy values[60..61], copy values[61..]],
     (a, b) => at_most_but_for((x, y), a, b),
     limit,
+  ) fails :not_an_order
+}
+
+// Among 300 values, 0 and 299 are never compared. Among a pair's 200, they are.
+test "a pair that rank-sum refuses is refused, though the samples together get by" {
+  samples = List.filled_by(3, i => List.filled_by(100, j => 100 * i + j))
+  expect ranktests.kruskal_wallis(samples, (a, b) => a <= b and (a, b) != (0, 299), 0) succeeds
+  expect ranktests.pairwise(
+    samples,
+    (a, b) => a <= b and (a, b) != (0, 299),
+    work_limit: 0,
   ) fails :not_an_order
 }
