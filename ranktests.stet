@@ -37,6 +37,7 @@ pub type Problem =
   | not_a_number(Int)
   | not_an_order
   | not_a_p_value(Int)
+  | no_such_control(Int)
 
 pub Problem is Shown {
   fn text(self) -> Text {
@@ -47,6 +48,7 @@ pub Problem is Shown {
       :not_an_order =>
         "the values can't be put in order: compare with <= and not <, " + "and leave out any NaN"
       :not_a_p_value(position) => "the p-value at position {position} isn't a number from 0 to 1"
+      :no_such_control(position) => "there's no sample at position {position} to be the control"
     }
   }
 }
@@ -170,20 +172,23 @@ pub fn adjust(p_values: [PValue]) -> List<PValue> fails Problem {
 }
 
 // Says which samples differ, by a rank-sum test of each pair, with the p-values adjusted together.
-// Each pair is ranked by itself, and gets the whole work limit.
+// Each pair is ranked by itself, and gets the whole work limit. If `control` is a sample's
+// position, the pairs are just each other sample against that one.
 pub fn pairwise<T>(
   samples: [List<T>],
   at_most: fn(T, T) -> Bool,
+  control: Int? = none,
   alternative: Alternative = :two_sided,
   work_limit: Size = default_work_limit,
 ) -> List<Pair> fails Problem {
   if samples.size < 2 { fail :too_few_samples }
   if samples.find_where(sample => sample.is_empty()) is some(at) { fail :empty_sample(at) }
+  if control is some(at) and not (0 <= at < samples.size) { fail :no_such_control(at) }
 
   // Any two samples can be in order when all of them together aren't.
   _ = pooled_ranks(samples, at_most)
 
-  positions = pairs.positions(samples.size)
+  positions = pairs.positions(samples.size, control)
   tests = positions.map(((first, second)) => {
     rank_sum(samples[first], samples[second], at_most, alternative, work_limit)
   })

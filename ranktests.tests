@@ -5,4 +5,5 @@ test "a problem says what to mend" {
   expect "{Problem.not_an_order}"
     == "the values can't be put in order: compare with <= and not <, and leave out any NaN"
   expect "{Problem.not_a_p_value(2)}" == "the p-value at position 2 isn't a number from 0 to 1"
+  expect "{Problem.no_such_control(-1)}" == "there's no sample at position -1 to be the control"
 }

@@ -20,11 +20,15 @@ pub Pair is Shown {
   }
 }
 
-// Lists the positions to compare among this many samples.
-pub fn positions(count: Size) -> List<(Int, Int)> {
+// Lists the positions to compare among this many samples: each other one against the control if
+// there is one, or else every pair.
+pub fn positions(count: Size, control: Int?) -> List<(Int, Int)> {
   var found = List<(Int, Int)>()
   for first in 0..count {
-    for second in first + 1..count { found.push((first, second)) }
+    match control {
+      some(second) => if first != second { found.push((first, second)) }
+      none => for second in first + 1..count { found.push((first, second)) }
+    }
   }
 
   found

@@ -41,7 +41,7 @@ test "nor can they as three groups" {
 
 test "nor in pairs, though any two of them can be" {
   groups: List<List<Throw>> = [[:rock], [:paper], [:scissors]]
-  expect ranktests.pairwise(groups, loses_or_draws) fails :not_an_order
+  expect ranktests.pairwise(groups, loses_or_draws, each(none, 0, 1, 2)) fails :not_an_order
   expect ranktests.rank_sum(groups[each(0..3)], groups[each(0..3)], loses_or_draws) succeeds
 }
 
@@ -106,13 +106,17 @@ test "among 200 values, one wrong answer is found" (x: Place, y: Place, limit: u
   ) fails :not_an_order
 }
 
-// Among 300 values, 0 and 299 are never compared. Among a pair's 200, they are.
-test "a pair that rank-sum refuses is refused, though the samples together get by" {
+// Among 300 values, it's never asked whether 0 is at most 299. Among a pair's 200, it is.
+fn wrong_at_the_ends(a: Int, b: Int) -> Bool { a <= b and (a, b) != (0, 299) }
+
+test "a pair that rank-sum refuses is refused if it's compared, though all the samples get by" {
   samples = List.filled_by(3, i => List.filled_by(100, j => 100 * i + j))
-  expect ranktests.kruskal_wallis(samples, (a, b) => a <= b and (a, b) != (0, 299), 0) succeeds
+  expect ranktests.kruskal_wallis(samples, wrong_at_the_ends, 0) succeeds
+  expect ranktests.pairwise(samples, wrong_at_the_ends, 1, work_limit: 0) succeeds
   expect ranktests.pairwise(
     samples,
-    (a, b) => a <= b and (a, b) != (0, 299),
+    wrong_at_the_ends,
+    each(none, 0, 2),
     work_limit: 0,
   ) fails :not_an_order
 }

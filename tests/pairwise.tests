@@ -29,6 +29,18 @@ test "the pairs are in order of the first sample, and then the second" {
     == [(0, 1), (0, 2), (0, 3), (1, 2), (1, 3), (2, 3)]
 }
 
+test "with a control, each other sample is compared against it" {
+  higher = pairwise([a, b, c], at_most, 0, :greater)
+  expect positions(higher) == [(1, 0), (2, 0)]
+  expect own(higher) == ["10/462", "2/252"]
+  expect adjusted(higher) == ["5/231", "1/63"]
+
+  either = pairwise([a, b, c], at_most, control: 1)
+  expect positions(either) == [(0, 1), (2, 1)]
+  expect "{either[1].matchup}" == "19 wins, 7 ties, 4 losses"
+  expect adjusted(either) == ["13/231", "113/462"]
+}
+
 test "with no work allowed, all six p-values are approximate" {
   found = pairwise([a, b, c], at_most, work_limit: 0)
   expect own(found) == ["approximate", "approximate", "approximate"]
@@ -92,6 +104,11 @@ test "what can't be compared is refused, for the first reason that applies" {
   expect pairwise([a], at_most) fails :too_few_samples
   expect pairwise([List<Int>()], at_most) fails :too_few_samples
   expect pairwise([a, b, []], at_most) fails :empty_sample(2)
+  expect pairwise([a], at_most, 7) fails :too_few_samples
+  expect pairwise([a, b, []], at_most, 7) fails :empty_sample(2)
+  expect pairwise([a, b, c], at_most, 3) fails :no_such_control(3)
+  expect pairwise([a, b, c], at_most, -1) fails :no_such_control(-1)
+  expect pairwise([a, b], (x, y) => x < y, 2) fails :no_such_control(2)
   expect pairwise([a, [], []], (x, y) => x < y) fails :empty_sample(1)
   expect pairwise([a, b], (x, y) => x < y) fails :not_an_order
   expect pairwise([[1.0], [2.0], [F64.nan()]], (x, y) => x <= y) fails :not_an_order
@@ -106,12 +123,15 @@ fn ints(samples: Samples) -> List<List<Int>> {
 
 test "each pair's result is rank-sum's, and they're adjusted together" (
   drawn: Samples,
+  choice: u8?,
   alternative: Alternative,
   limit: u16,
 ) {
   samples = ints(drawn)
-  found = pairwise(samples, at_most, alternative, limit)
-  expect found.size == samples.size * (samples.size - 1) / 2
+  control = choice.map(n => Int(n) % samples.size)
+  found = pairwise(samples, at_most, control, alternative, limit)
+  others = samples.size - 1
+  expect found.size == if control is none { samples.size * others / 2 } else { others }
   for pair in found {
     alone =
       ranktests.rank_sum(samples[pair.first], samples[pair.second], at_most, alternative, limit)
@@ -129,8 +149,9 @@ test "each pair gets the whole work limit" {
     else panic("five against five is little work")
 
   samples = List.filled(6, a)
-  expect pairwise(samples, at_most, :less, needed).all(pair => pair.adjusted.is_exact())
-  expect pairwise(samples, at_most, :less, needed - 100).all(pair => not pair.p_value.is_exact())
+  expect pairwise(samples, at_most, none, :less, needed).all(pair => pair.adjusted.is_exact())
+  expect pairwise(samples, at_most, none, :less, needed - 100)
+    .all(pair => not pair.p_value.is_exact())
 }
 
 test "relabeling in the same order changes nothing" (samples: Samples, limit: u16) {
