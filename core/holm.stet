@@ -6,16 +6,8 @@ import ./p_value { PValue, Ratio }
 // Returns each p-value adjusted, in its place. One approximate p-value can move all the others, so
 // it makes every result approximate.
 pub fn adjust(p_values: [PValue]) -> List<PValue> {
-  require p_values.all(p => is_valid(p))
-
-  if p_values.all(p => p.is_exact()) {
-    ratios = p_values.map(p => ratio_of(p))
-    step_down(ratios, is_below, times).map(ratio => PValue.exact(ratio))
-  } else {
-    chances = p_values.map(p => rounded_up(p))
-    step_down(chances, (a, b) => a < b, (chance, n) => min(chance * F64(n), 1.0))
-      .map(chance => PValue.approximate(chance))
-  }
+  if p_values.all(p => p.is_exact()) { return step_down(p_values) }
+  step_down(p_values.map(p => PValue.approximate(rounded_up(p))))
 }
 
 // Says whether a p-value is from 0 to 1, which a NaN isn't. A Ratio always is.
@@ -26,40 +18,49 @@ pub fn is_valid(p: PValue) -> Bool {
   }
 }
 
-// Multiplies the smallest of m values by m, the next by m - 1 and so on, and gives each the largest
-// product so far. `product` stops at 1.
-fn step_down<T: Copy>(values: [T], before: fn(T, T) -> Bool, product: fn(T, Size) -> T) -> List<T> {
-  var order = List.filled_by(values.size, origin => origin)
-  order.sort_with((a, b) => before(values[a], values[b]))
+// Multiplies the smallest of m p-values by m, the next by m - 1 and so on, and gives each the
+// largest product so far. They must be all exact or all approximate.
+fn step_down(p_values: [PValue]) -> List<PValue> {
+  require p_values.all(p => is_valid(p))
 
-  var adjusted = copy values
+  order = rising_order(p_values)
+  var adjusted = copy p_values
   for place, origin in order {
-    adjusted[origin] = product(values[origin], values.size - place)
-    if place > 0 and not before(adjusted[order[place - 1]], adjusted[origin]) {
-      adjusted[origin] = adjusted[order[place - 1]]
-    }
+    product = times(p_values[origin], p_values.size - place)
+    is_largest = place == 0 or is_below(adjusted[order[place - 1]], product)
+    adjusted[origin] = if is_largest { product } else { adjusted[order[place - 1]] }
   }
 
   adjusted
 }
 
-fn ratio_of(p: PValue) -> Ratio {
-  :exact(ratio) = p else panic("every p-value is exact")
-  ratio
+// Lists the p-values' positions, from the smallest one's up.
+fn rising_order(p_values: [PValue]) -> List<Int> {
+  var order = List.filled_by(p_values.size, origin => origin)
+  order.sort_with((i, j) => is_below(p_values[i], p_values[j]))
+  order
 }
 
-fn is_below(a: Ratio, b: Ratio) -> Bool { a.extreme.mul(b.all).compare(b.extreme.mul(a.all)) < 0 }
-
-// Returns n times a ratio, or 1 if that's above 1.
-fn times(ratio: Ratio, n: Size) -> Ratio {
-  require n > 0
-
-  extreme = ratio.extreme.mul(Nat.from_u64(u64(n)))
-  if extreme.compare(ratio.all) > 0 {
-    return Ratio { extreme: Nat.from_u64(1), all: Nat.from_u64(1) }
+fn is_below(a: PValue, b: PValue) -> Bool {
+  if a is :exact(x) and b is :exact(y) {
+    return x.extreme.mul(y.all).compare(y.extreme.mul(x.all)) < 0
   }
 
-  Ratio { extreme, all: ratio.all }
+  a.value() < b.value()
+}
+
+// Returns n times a p-value, or 1 if that's above 1.
+fn times(p: PValue, n: Size) -> PValue {
+  require n > 0
+
+  match p {
+    :exact(ratio) => {
+      extreme = ratio.extreme.mul(Nat.from_u64(u64(n)))
+      if extreme.compare(ratio.all) <= 0 { return :exact(Ratio { extreme, all: ratio.all }) }
+      :exact(Ratio { extreme: Nat.from_u64(1), all: Nat.from_u64(1) })
+    }
+    :approximate(chance) => :approximate(min(chance * F64(n), 1.0))
+  }
 }
 
 // Returns the least float that isn't below a p-value. The nearest one may be, or may even be 0, and
