@@ -159,13 +159,24 @@ pub fn kruskal_wallis<T>(
   if samples.find_where(sample => sample.is_empty()) is some(at) { fail :empty_sample(at) }
 
   ranks = pooled_ranks(samples, at_most)
-  prove if ranking.is_order(values, at_most) { ranks == their_ranks }
   many_samples.of_ranks(ranks, samples.map(sample => sample.size), work_limit)
 }
 
 // Adjusts the p-values of several tests by Holm's method, and returns each in its place. If all are
 // exact, so are the results. If any is approximate, they all are.
 pub fn adjust(p_values: [PValue]) -> List<PValue> fails Problem {
+  claim if p_values.find_where(p => p is :approximate(x) and (x.is_nan() or x < 0.0 or x > 1.0))
+      is some(at) {
+    fails :not_a_p_value(at)
+  } else {
+    succeeds
+  }
+
+  claim if succeeds { holm.is_adjustment(result, p_values) }
+  claim if succeeds {
+    every i, own in p_values { holm.is_within_bounds(result[i], own) }
+  }
+
   if p_values.find_where(p => not holm.is_valid(p)) is some(at) { fail :not_a_p_value(at) }
 
   holm.adjust(p_values)
@@ -206,10 +217,23 @@ pub fn pairwise<T>(
 
 // Ranks the values of all the samples together, one sample after another.
 fn pooled_ranks<T>(samples: [List<T>], at_most: fn(T, T) -> Bool) -> List<Int> fails Problem {
+  spec values = samples.flat_map(sample => sample)
+  claim if ranking.is_order(values, at_most) {
+    succeeds and result == ranking.ranks_by(values, at_most)
+  }
+
+  claim succeeds or fails :not_an_order
+  claim if succeeds {
+    result.size == values.size and every value in values { at_most(value, value) }
+  }
+
+  claim if succeeds and values.size <= 200 { ranking.agrees_with(values, result, at_most) }
+
   var pool = List<read T>()
   for sample in samples {
     for value in sample { pool.push(value) }
   }
 
+  prove identical(pool, values)
   ranking.ranks(pool, (a, b) => at_most(a, b)) catch _ { fail :not_an_order }
 }

@@ -1,11 +1,71 @@
 // Holm's correction, which allows for the extra chances that several tests give to luck.
 
+part proofs/holm
+
 import big { Integer, Nat }
+import ./fractions { Fraction }
 import ./p_value { PValue, Ratio }
+
+// An exact p-value's value. The claims never ask for an approximate one's.
+pub spec fn fraction(p: PValue) -> Fraction {
+  claim result.is_chance()
+
+  :exact(ratio) = p else return Fraction { top: 1, bottom: 1 }
+  Fraction { top: ratio.extreme.value(), bottom: ratio.all.value() }
+}
+
+// A p-value is multiplied by the number of those that are at least as high. That's m for the
+// smallest, m - 1 for the next and so on, with no need to say which of two equal ones comes first.
+pub spec fn product_for(p: Fraction, all: [Fraction]) -> Fraction {
+  p.times(all.count(other => p.is_at_most(other)))
+}
+
+// Holm's figure is the largest product of any p-value up to one's own.
+pub spec fn is_figure(figure: Fraction, own: Fraction, all: [Fraction]) -> Bool {
+  (every p in all {
+    if p.is_at_most(own) { product_for(p, all).is_at_most(figure) }
+  }) and any p in all { p.is_at_most(own) and figure.is_at_most(product_for(p, all)) }
+}
+
+// The sort is only known to be right if it could compare any two ratios, which it can unless
+// multiplying them runs out of memory.
+pub spec fn can_compare(p_values: [PValue]) -> Bool {
+  every a in p_values {
+    every b in p_values { is_below(a, b) returns _ }
+  }
+}
+
+// Each result has the right label, and if that's exact it's Holm's figure.
+pub spec fn is_adjustment(adjusted: [PValue], p_values: [PValue]) -> Bool {
+  is_exact = p_values.all(p => p is :exact(_))
+  adjusted.size == p_values.size
+    and (every p in adjusted { (p is :exact(_)) == is_exact })
+    and if is_exact and can_compare(p_values) {
+      every i, own in p_values {
+        is_figure(fraction(adjusted[i]), fraction(own), p_values.map(p => fraction(p)))
+      }
+    } else {
+      true
+    }
+}
+
+// A result is from its own p-value to 1. This leaves out an exact one that was rounded to a float.
+pub spec fn is_within_bounds(adjusted: PValue, own: PValue) -> Bool {
+  match (adjusted, own) {
+    (:exact(_), :exact(_)) => fraction(own).is_at_most(fraction(adjusted))
+    (:approximate(raised), :approximate(chance)) => chance <= raised <= 1.0
+    (:approximate(raised), :exact(_)) => raised <= 1.0
+    (:exact(_), :approximate(_)) => false
+  }
+}
 
 // Returns each p-value adjusted, in its place. One approximate p-value can move all the others, so
 // it makes every result approximate.
 pub fn adjust(p_values: [PValue]) -> List<PValue> {
+  claim is_adjustment(result, p_values)
+  claim result.size == p_values.size
+    and every i, own in p_values { is_within_bounds(result[i], own) }
+
   if p_values.all(p => p.is_exact()) { return step_down(p_values) }
   step_down(p_values.map(p => PValue.approximate(rounded_up(p))))
 }
@@ -22,13 +82,48 @@ pub fn is_valid(p: PValue) -> Bool {
 // largest product so far. They must be all exact or all approximate.
 fn step_down(p_values: [PValue]) -> List<PValue> {
   require p_values.all(p => is_valid(p))
+  spec is_exact = p_values.all(p => p is :exact(_))
+  spec all = p_values.map(p => fraction(p))
+  proved require is_exact or p_values.all(p => p is :approximate(_))
+  claim is_adjustment(result, p_values)
+  claim result.size == p_values.size
+    and every i, own in p_values { is_within_bounds(result[i], own) }
 
   order = rising_order(p_values)
   var adjusted = copy p_values
   for place, origin in order {
+    invariant adjusted.size == p_values.size
+    invariant every p in adjusted { (p is :exact(_)) == is_exact }
+    invariant every done in 0..place {
+      is_within_bounds(adjusted[order[done]], p_values[order[done]])
+    }
+
+    invariant if is_exact and can_compare(p_values) {
+      every done in 0..place {
+        is_figure(fraction(adjusted[order[done]]), all[order[done]], all)
+      }
+    }
+
     product = times(p_values[origin], p_values.size - place)
     is_largest = place == 0 or is_below(adjusted[order[place - 1]], product)
-    adjusted[origin] = if is_largest { product } else { adjusted[order[place - 1]] }
+    largest = if is_largest { product } else { adjusted[order[place - 1]] }
+    prove is_within_bounds(largest, p_values[origin]) by {
+      fractions.is_transitive(all[origin], fraction(product), fraction(largest))
+    }
+
+    prove if is_exact and can_compare(p_values) {
+      is_figure(fraction(largest), all[origin], all)
+    } by {
+      next_figure(
+        all,
+        order,
+        place,
+        fraction(adjusted[order[max(place - 1, 0)]]),
+        fraction(largest),
+      )
+    }
+
+    adjusted[origin] = largest
   }
 
   adjusted
@@ -36,12 +131,27 @@ fn step_down(p_values: [PValue]) -> List<PValue> {
 
 // Lists the p-values' positions, from the smallest one's up.
 fn rising_order(p_values: [PValue]) -> List<Int> {
+  claim is_permutation(result, range_list(0, p_values.size))
+  claim if p_values.all(p => p is :exact(_)) and can_compare(p_values) {
+    is_rising(p_values.map(p => fraction(p)), result)
+  }
+
   var order = List.filled_by(p_values.size, origin => origin)
+  prove order == range_list(0, p_values.size)
+  prove if p_values.all(p => p is :exact(_)) and can_compare(p_values) {
+    is_strict_weak_order(order, (i, j) => is_below(p_values[i], p_values[j]))
+  } by {
+    all_transitive(p_values)
+  }
+
   order.sort_with((i, j) => is_below(p_values[i], p_values[j]))
   order
 }
 
 fn is_below(a: PValue, b: PValue) -> Bool {
+  claim if a is :exact(_) and b is :exact(_) { result == not fraction(b).is_at_most(fraction(a)) }
+  claim if a is :approximate(x) and b is :approximate(y) { result == (x < y) }
+
   if a is :exact(x) and b is :exact(y) {
     return x.extreme.mul(y.all).compare(y.extreme.mul(x.all)) < 0
   }
@@ -52,6 +162,9 @@ fn is_below(a: PValue, b: PValue) -> Bool {
 // Returns n times a p-value, or 1 if that's above 1.
 fn times(p: PValue, n: Size) -> PValue {
   require n > 0
+  claim (result is :exact(_)) == (p is :exact(_))
+  claim if p is :exact(_) { fraction(result) == fraction(p).times(n) }
+  claim if is_valid(p) { is_within_bounds(result, p) }
 
   match p {
     :exact(ratio) => {
