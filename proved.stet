@@ -7,7 +7,7 @@ import ./core/kruskal_wallis
 import ./core/ranking
 import ./core/signed_rank
 import ./core/tails { is_p_value }
-import ./ranktests { Alternative, KruskalWallis, Problem, RankSum, SignedRank }
+import ./ranktests { Alternative, KruskalWallis, Pair, Problem, RankSum, SignedRank }
 
 // The first and last places that a value could take add up to twice their average.
 spec fn doubled_rank(values: [Int], value: Int) -> Int {
@@ -140,6 +140,22 @@ pub fn kruskal_wallis_of_floats(samples: [List<F64>], work_limit: Size) -> Krusk
   ranktests.kruskal_wallis(samples, (a, b) => a <= b, work_limit)
 }
 
+pub fn pairwise_of_integers(
+  samples: [List<Int>],
+  control: Int?,
+  alternative: Alternative,
+  work_limit: Size,
+) -> List<Pair> fails Problem {
+  // Only too few samples, an empty one or a control that isn't one of them is refused.
+  claim fails
+    == (samples.size < 2
+      or samples.any(sample => sample.is_empty())
+      or (control is some(at) and samples.get(at) is none))
+
+  prove ranking.is_order(samples.flat_map(sample => sample), (a, b) => a <= b)
+  ranktests.pairwise(samples, (a, b) => a <= b, control, alternative, work_limit)
+}
+
 // Any comparison at all can be written as the set of pairs for which it says yes.
 pub type Answers = Set<(Int, Int)>
 
@@ -179,6 +195,21 @@ pub fn kruskal_wallis_by_any_comparison(
   }
 
   ranktests.kruskal_wallis(samples, (a, b) => answers.has((a, b)), work_limit)
+}
+
+pub fn pairwise_by_any_comparison(
+  samples: [List<Int>],
+  answers: Answers,
+  control: Int?,
+  alternative: Alternative,
+  work_limit: Size,
+) -> List<Pair> fails Problem {
+  spec pool = samples.flat_map(sample => sample)
+
+  // Up to 200 values are only accepted if they're in order all together, and not just pair by pair.
+  claim if succeeds and pool.size <= 200 { ranking.is_order(pool, (a, b) => answers.has((a, b))) }
+
+  ranktests.pairwise(samples, (a, b) => answers.has((a, b)), control, alternative, work_limit)
 }
 
 pub fn ranks_by_any_comparison(values: [Int], answers: Answers) -> List<Int> {

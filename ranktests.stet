@@ -192,6 +192,48 @@ pub fn pairwise<T>(
   alternative: Alternative = :two_sided,
   work_limit: Size = default_work_limit,
 ) -> List<Pair> fails Problem {
+  claim before Budget.new(limit) { limit == work_limit }
+
+  spec values = samples.flat_map(sample => sample)
+  claim if samples.size < 2 {
+    fails :too_few_samples
+  } else if samples.find_where(sample => sample.is_empty()) is some(at) {
+    fails :empty_sample(at)
+  } else if control is some(at) and (at < 0 or at >= samples.size) {
+    fails :no_such_control(at)
+  } else {
+    succeeds or (fails :not_an_order and not ranking.is_order(values, at_most))
+  }
+
+  claim if succeeds {
+    pairs.lists_all(result.map(pair => (pair.first, pair.second)), samples.size, control)
+  }
+
+  claim if succeeds {
+    every pair in result {
+      rank_sum(
+        samples[pair.first],
+        samples[pair.second],
+        at_most,
+        alternative,
+        work_limit,
+      ) returns alone
+        and identical(alone, RankSum {
+          p_value: pair.p_value,
+          matchup: pair.matchup,
+          statistic: pair.statistic,
+        })
+    }
+  }
+
+  claim if succeeds {
+    holm.is_adjustment(result.map(pair => pair.adjusted), result.map(pair => pair.p_value))
+  }
+
+  claim if succeeds {
+    every pair in result { holm.is_within_bounds(pair.adjusted, pair.p_value) }
+  }
+
   if samples.size < 2 { fail :too_few_samples }
   if samples.find_where(sample => sample.is_empty()) is some(at) { fail :empty_sample(at) }
   if control is some(at) and not (0 <= at < samples.size) { fail :no_such_control(at) }
@@ -205,7 +247,7 @@ pub fn pairwise<T>(
   })
 
   adjusted = holm.adjust(tests.map(found => found.p_value))
-  List.filled_by(positions.size, i => Pair {
+  compared = List.filled_by(positions.size, i => Pair {
     first: positions[i].0,
     second: positions[i].1,
     p_value: tests[i].p_value,
@@ -213,6 +255,11 @@ pub fn pairwise<T>(
     matchup: tests[i].matchup,
     statistic: tests[i].statistic,
   })
+
+  prove compared.map(pair => (pair.first, pair.second)) == positions
+  prove identical(compared.map(pair => pair.adjusted), adjusted)
+  prove identical(compared.map(pair => pair.p_value), tests.map(found => found.p_value))
+  compared
 }
 
 // Ranks the values of all the samples together, one sample after another.

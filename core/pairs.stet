@@ -20,14 +20,70 @@ pub Pair is Shown {
   }
 }
 
+pub spec fn is_compared(first: Int, second: Int, count: Int, control: Int?) -> Bool {
+  0 <= first < count and match control {
+    some(at) => second == at and first != at
+    none => first < second < count
+  }
+}
+
+// Says whether a list has just the pairs to be compared, each once, in order of the first position
+// and then the second.
+pub spec fn lists_all(listed: [(Int, Int)], count: Int, control: Int?) -> Bool {
+  (every pair in listed { is_compared(pair.0, pair.1, count, control) })
+    and (every first in 0..count {
+      every second in 0..count {
+        if is_compared(first, second, count, control) { listed.has((first, second)) }
+      }
+    })
+    and is_rising(listed)
+}
+
+spec fn is_rising(listed: [(Int, Int)]) -> Bool {
+  every j in 0..listed.size {
+    every i in 0..j {
+      listed[i].0 < listed[j].0 or (listed[i].0 == listed[j].0 and listed[i].1 < listed[j].1)
+    }
+  }
+}
+
 // Lists the positions to compare among this many samples: each other one against the control if
 // there is one, or else every pair.
 pub fn positions(count: Size, control: Int?) -> List<(Int, Int)> {
+  claim lists_all(result, count, control)
+
   var found = List<(Int, Int)>()
   for first in 0..count {
+    invariant is_rising(found)
+    invariant every pair in found {
+      pair.0 < first and is_compared(pair.0, pair.1, count, control)
+    }
+
+    invariant every a in 0..first {
+      every b in 0..count {
+        if is_compared(a, b, count, control) { found.has((a, b)) }
+      }
+    }
+
     match control {
       some(second) => if first != second { found.push((first, second)) }
-      none => for second in first + 1..count { found.push((first, second)) }
+      none => for second in first + 1..count {
+        invariant is_rising(found)
+        invariant every pair in found {
+          (pair.0 < first or (pair.0 == first and pair.1 < second))
+            and is_compared(pair.0, pair.1, count, control)
+        }
+
+        invariant every a in 0..first {
+          every b in 0..count {
+            if is_compared(a, b, count, control) { found.has((a, b)) }
+          }
+        }
+
+        invariant every b in first + 1..second { found.has((first, b)) }
+
+        found.push((first, second))
+      }
     }
   }
 
