@@ -1,7 +1,8 @@
 # ranktests
 Rank-sum, signed-rank and Kruskal-Wallis tests for Stet, for ratings, grades, timings and anything
 else that can be put in order. A p-value is counted exactly, with the ties just as they fell. Only
-past a work limit is it approximated, and then it says so.
+past a work limit is it approximated, and then it says so. To see which groups differ, compare them
+in pairs, with Holm's correction.
 
 Add it to your project with `stet add PATH/TO/THIS/FOLDER stats/ranktests`.
 
@@ -20,7 +21,7 @@ fn main() {
 }
 ```
 
-demo/main.stet uses all three tests. Run it with `stet run demo/main.stet`.
+demo/main.stet uses all three tests, and compares in pairs. Run it with `stet run demo/main.stet`.
 
 ## The tests
 | Call | For | `statistic` |
@@ -49,12 +50,51 @@ demo/main.stet uses all three tests. Run it with `stet run demo/main.stet`.
 - **A call fails with a `Problem`** for an empty sample, fewer than two samples, a NaN, or a
   comparison that's seen to contradict itself.
 
+## Which groups differ
+Kruskal-Wallis only says that some group differs. Testing every pair gives luck more chances, so
+`pairwise` runs those rank-sum tests and adjusts their p-values by Holm's method. Go by `adjusted`.
+
+```stet
+grades: List<List<Int>> = [[1, 2, 2, 3, 1], [3, 4, 3, 5, 2, 4], [5, 5, 4, 5, 3]]
+for pair in ranktests.pairwise(grades, (a, b) => a <= b) { Console.print("{pair}") }
+// 0 against 1: 1 win, 4 ties, 25 losses, p = 0.0281 (exact), adjusted 0.0563 (exact)
+// 0 against 2: 0 wins, 1 tie, 24 losses, p = 0.0159 (exact), adjusted 0.0476 (exact)
+// 1 against 2: 4 wins, 7 ties, 19 losses, p = 0.245 (exact), adjusted 0.245 (exact)
+
+// Is each of the others higher than sample 0?
+higher = ranktests.pairwise(grades, (a, b) => a <= b, control: 0, alternative: :greater)
+Console.print("{higher[0].adjusted}")  // 0.0216 (exact)
+```
+
+- **A `Pair`** has the positions `first` and `second`, which count from 0, and `adjusted`. Its
+  `p_value`, `matchup` and `statistic` are just what `rank_sum` gives on those two samples, so they
+  and the alternative are about `first`.
+- **With a `control`,** each other sample is compared against it, in order, and no other pair is.
+  The control is always `second`. The adjustment is over just the pairs compared.
+- **It refuses** what `kruskal_wallis` would, any compared pair that `rank_sum` would, and a control
+  that isn't a sample's position, which is `:no_such_control`.
+
+`adjust(p_values)` does the same for p-values from any of the tests, and returns each in its place.
+Of m p-values, the smallest is multiplied by m, the next by m - 1, and so on. Each result is the
+largest product so far, or 1 if that's above 1.
+- **If all are exact, so are the results,** however small or close they are. Only such a ratio's
+  value matters, since its two numbers no longer count arrangements.
+- **If any is approximate, every result is,** since one wrong p-value can move the others.
+- An approximate p-value that's a NaN, below 0 or above 1 fails with `:not_a_p_value`, which gives
+  the first one's position.
+
 ## The work limit
-Each call takes a `work_limit`, in steps of about one operation on a 64-bit word. Memory is charged
+Each test takes a `work_limit`, in steps of about one operation on a 64-bit word. Memory is charged
 as steps too, but only for the largest table, and a count holds a few at once. The meter reads no
 clock, so the same data gets the same answer on any machine. The default of 500,000,000 took up to
 1.5 seconds and 330 MB on the worst data that we found, apart from sorting it. That's a measurement
 and not a cap, and both grow with the limit.
+
+**`pairwise` gives each pair the whole limit,** so a call can take as long as all its pairs, though
+it holds only one count's memory at a time. If one pair passes the limit, every adjusted value is
+approximate, while the other pairs keep their own exact p-values. No limit applies to `adjust`.
+Comparing 100 samples of 10 values took about 0.1 seconds, and so did adjusting 100,000 such
+p-values.
 
 At the default limit, these three shapes are **always exact,** whatever the alternative and whichever
 sample comes first:
@@ -112,7 +152,11 @@ Proved for Ints, compared by `<=`:
   - for `kruskal_wallis`, every deal into groups of your sizes, and those whose sum of
     total² / size, with which H rises, is at least yours. For two samples, they're the two-sided
     rank-sum test's counts.
-- A call is refused just when a sample is empty or there are fewer than two, and says which.
+- Samples are refused just when one is empty, there are fewer than two, or a control isn't one of
+  them, and the problem says which.
+- `pairwise` compares just the pairs described above, each once and in order. Each pair's own result
+  is what `rank_sum` gives with your alternative and limit. What's proved of `adjust`, below, holds
+  of its adjusted values too.
 - The matchups of `rank_sum` and `signed_rank` count each pair once, for the right side.
 - Each value gets the average of the places that it and its ties cover, and relabeling in the same
   order leaves every rank unchanged. Differences are ranked by their true magnitudes.
@@ -125,6 +169,16 @@ NaN, and nothing else.
 Proved for Ints, under any comparison whose answer depends only on the two values: `rank_sum` and
 `kruskal_wallis` accept nonempty samples of at most 200 values in all just when the comparison puts
 them in order. Ranking that many never gives ranks that it contradicts, since each call checks them.
+`pairwise` accepts that many only if they're in order all together.
+
+Proved for `adjust`:
+- It refuses just an approximate p-value that's a NaN, below 0 or above 1, and gives the first one's
+  position.
+- A result is labeled exact just when all the p-values are. Then it's exactly Holm's figure, by a
+  definition that doesn't depend on their order. That supposes that any two of the ratios can be
+  cross-multiplied without running out of memory.
+- No result is above 1, or below its own p-value. For an exact p-value in a list with an approximate
+  one, that it isn't below is only tested.
 
 Checked on every call: an exact p-value is above 0 and at most 1, and no count overflows its words.
 
@@ -135,7 +189,8 @@ Only tested:
   `signed_rank` refusing a NaN and the checks of a comparison above 200 values
 - the approximations, U, H, the positive rank total and the mean ranks, against the textbook's
   formulas
-- a Kruskal-Wallis result's matchups, and turning a p-value into a float or text
+- that approximate adjusted values are Holm's figures, and equal for equal p-values
+- a Kruskal-Wallis result's matchups, turning a p-value into a float or text, and printing a pair
 - that a whole result survives relabeling
 - what the meter is asked for: that the largest table's memory is charged, and that a count gives up
   early only when its work wouldn't fit

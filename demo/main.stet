@@ -37,6 +37,9 @@ fn compare_counters() {
   }
 
   Console.print("  terrace against door, where longer wins: {found.matchup(2, 0)}")
+  for pair in ranktests.pairwise(waits, (a, b) => a <= b) {
+    Console.print("  {names[pair.first]} against {names[pair.second]}: adjusted to {pair.adjusted}")
+  }
 }
 
 // Counting the arrangements of 20,000 ratings is past the work limit, and the result says so.

@@ -10,4 +10,10 @@ test "the demo prints three exact results and an approximate one" {
     "Waits at three counters: p = 0.0815 (exact)",
     "This year's stars against last year's: p = 5.72e-7 (approximate)",
   ]
+
+  expect stdout.out.utf8_lossy().lines().filter(line => line.contains("adjusted")) == [
+    "  door against window: adjusted to 0.333 (exact)",
+    "  door against terrace: adjusted to 0.333 (exact)",
+    "  window against terrace: adjusted to 0.171 (exact)",
+  ]
 }
