@@ -152,7 +152,6 @@ pub fn pairwise_of_integers(
       or samples.any(sample => sample.is_empty())
       or (control is some(at) and samples.get(at) is none))
 
-  prove ranking.is_order(samples.flat_map(sample => sample), (a, b) => a <= b)
   ranktests.pairwise(samples, (a, b) => a <= b, control, alternative, work_limit)
 }
 

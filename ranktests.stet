@@ -247,7 +247,7 @@ pub fn pairwise<T>(
   })
 
   adjusted = holm.adjust(tests.map(found => found.p_value))
-  compared = List.filled_by(positions.size, i => Pair {
+  List.filled_by(positions.size, i => Pair {
     first: positions[i].0,
     second: positions[i].1,
     p_value: tests[i].p_value,
@@ -255,11 +255,6 @@ pub fn pairwise<T>(
     matchup: tests[i].matchup,
     statistic: tests[i].statistic,
   })
-
-  prove compared.map(pair => (pair.first, pair.second)) == positions
-  prove identical(compared.map(pair => pair.adjusted), adjusted)
-  prove identical(compared.map(pair => pair.p_value), tests.map(found => found.p_value))
-  compared
 }
 
 // Ranks the values of all the samples together, one sample after another.

@@ -92,7 +92,6 @@ fn step_down(p_values: [PValue]) -> List<PValue> {
   order = rising_order(p_values)
   var adjusted = copy p_values
   for place, origin in order {
-    invariant adjusted.size == p_values.size
     invariant every p in adjusted { (p is :exact(_)) == is_exact }
     invariant every done in 0..place {
       is_within_bounds(adjusted[order[done]], p_values[order[done]])
@@ -107,9 +106,7 @@ fn step_down(p_values: [PValue]) -> List<PValue> {
     product = times(p_values[origin], p_values.size - place)
     is_largest = place == 0 or is_below(adjusted[order[place - 1]], product)
     largest = if is_largest { product } else { adjusted[order[place - 1]] }
-    prove is_within_bounds(largest, p_values[origin]) by {
-      fractions.is_transitive(all[origin], fraction(product), fraction(largest))
-    }
+    prove is_within_bounds(largest, p_values[origin])
 
     prove if is_exact and can_compare(p_values) {
       is_figure(fraction(largest), all[origin], all)

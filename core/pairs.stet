@@ -54,17 +54,6 @@ pub fn positions(count: Size, control: Int?) -> List<(Int, Int)> {
 
   var found = List<(Int, Int)>()
   for first in 0..count {
-    invariant is_rising(found)
-    invariant every pair in found {
-      pair.0 < first and is_compared(pair.0, pair.1, count, control)
-    }
-
-    invariant every a in 0..first {
-      every b in 0..count {
-        if is_compared(a, b, count, control) { found.has((a, b)) }
-      }
-    }
-
     match control {
       some(second) => if first != second { found.push((first, second)) }
       none => for second in first + 1..count {

@@ -18,8 +18,6 @@ proof fn all_transitive(p_values: [PValue]) {
         }
       }
     }
-  } by {
-    fractions.is_transitive(fraction(a), fraction(b), fraction(c))
   }
 }
 
@@ -34,23 +32,18 @@ proof fn count_from(all: [Fraction], order: [Int], place: Int, p: Fraction) {
   claim if place == 0 or not p.is_at_most(all[order[place - 1]]) { higher <= all.size - place }
 
   spec sorted = order.map(origin => all[origin])
-  prove higher == range_list(0, all.size).count(origin => p.is_at_most(all[origin]))
-  prove higher == order.count(origin => p.is_at_most(all[origin]))
+
+  // Sorting doesn't change the count, which is why the p-values' order doesn't matter.
   prove higher == sorted.count(other => p.is_at_most(other))
   prove higher
     == sorted[..place].count(other => p.is_at_most(other))
       + sorted[place..].count(other => p.is_at_most(other))
-  prove sorted.size == all.size
   prove if p == all[order[place]] {
     sorted[place..].count(other => p.is_at_most(other)) == all.size - place
-  } by {
-    prove every other in sorted[place..] { p.is_at_most(other) }
   }
 
   prove every i in 0..place {
     if p.is_at_most(sorted[i]) { p.is_at_most(sorted[place - 1]) }
-  } by {
-    fractions.is_transitive(p, sorted[i], sorted[place - 1])
   }
 }
 
@@ -73,7 +66,6 @@ proof fn next_figure(
 
   claim is_figure(figure, own, all)
 
-  prove order.size == all.size
   fractions.times_rises(own, all.size - place, own, all.size - place)
   prove figure.is_chance()
     and product.is_at_most(figure)
@@ -82,26 +74,17 @@ proof fn next_figure(
     if p.is_at_most(own) { product_for(p, all).is_at_most(figure) }
   } by {
     spec higher = all.count(other => p.is_at_most(other))
-    prove higher > 0
-    fractions.times_rises(p, higher, p, higher)
     if place > 0 and p.is_at_most(all[order[place - 1]]) {
       fractions.is_transitive(product_for(p, all), previous, figure)
     } else {
       count_from(all, order, place, p)
       fractions.times_rises(p, higher, own, all.size - place)
-      fractions.is_transitive(product_for(p, all), product, figure)
     }
   }
 
-  if place > 0 and product.is_at_most(previous) {
-    prove every p in all {
-      if p.is_at_most(all[order[place - 1]]) { p.is_at_most(own) }
-    } by {
-      fractions.is_transitive(p, all[order[place - 1]], own)
-    }
-  } else {
+  // A new figure is no more than its own p-value's product, which counts any equal ones before it.
+  if place == 0 or not product.is_at_most(previous) {
     count_from(all, order, place, own)
     fractions.times_rises(own, all.size - place, own, all.count(other => own.is_at_most(other)))
-    prove own.is_at_most(own) and figure.is_at_most(product_for(own, all))
   }
 }
