@@ -39,6 +39,44 @@ fn three_digits(chance: F64) -> Text {
   "{F64.from_decimal(digits, exponent - 2)}"
 }
 
+// Returns the p-value as a journal wants it, as in "p = .048*" or "p < .001***", with no label. All
+// of it goes by the unrounded value.
+pub fn PValue.short_form(self) -> Text {
+  stars = "*".repeat([50, 10, 1].count(threshold => @compare_to_thousandths(threshold) < 0))
+  if @compare_to_thousandths(1) < 0 { return "p < .001{stars}" }
+  if @compare_to_thousandths(999) > 0 { return "p > .999" }
+
+  figure = match self {
+    :exact(ratio) => ".{ratio.nearest_thousandths().zero_pad(3)}"
+    :approximate(chance) => copy chance.to_fixed(3).trim_prefix("0")
+  }
+
+  "p = {figure}{stars}"
+}
+
+// Returns -1, 0 or 1 if the p-value is below, at or above n / 1,000.
+fn PValue.compare_to_thousandths(self, n: Size) -> Int {
+  match self {
+    :exact(ratio) =>
+      ratio.extreme.mul(Nat.from_u64(1000)).compare(ratio.all.mul(Nat.from_u64(u64(n))))
+    :approximate(chance) => {
+      if chance.is_nan() { panic("a NaN isn't a p-value") }
+
+      // The nearest floats to 0.001, 0.01 and 0.05 are above them, and the nearest to 0.999 is
+      // below it, so rounding the threshold changes no short form.
+      threshold = F64(n) / 1000.0
+      if chance < threshold { -1 } else if chance > threshold { 1 } else { 0 }
+    }
+  }
+}
+
+// A half rounds up.
+fn Ratio.nearest_thousandths(self) -> Int {
+  division = @extreme.mul(Nat.from_u64(2000)).div_rem(@all) else panic("`all` isn't 0")
+  halves = division.quotient.to_u64() else panic("a Ratio is at most 1")
+  (Int(halves) + 1) / 2
+}
+
 pub fn count_or_approximate(
   work_limit: Size,
   count: fn(edit Budget) -> Ratio fails OverLimit,

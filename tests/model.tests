@@ -183,3 +183,15 @@ pub fn holm(parts: [Int], whole: Int) -> List<Int> {
     min(products.max() else panic("it's at most itself"), whole)
   })
 }
+
+// The short form of top / bottom. It divides nothing: the figure is the number of halfway points
+// that the value has reached.
+pub fn short_form(top: Int, bottom: Int) -> Text {
+  if 1000 * top < bottom { return "p < .001***" }
+  if 1000 * top > 999 * bottom { return "p > .999" }
+
+  var figure = 0
+  while (2 * figure + 1) * bottom <= 2000 * top { figure += 1 }
+  stars = if 100 * top < bottom { "**" } else if 20 * top < bottom { "*" } else { "" }
+  "p = .{figure / 100}{figure / 10 % 10}{figure % 10}{stars}"
+}
