@@ -20,6 +20,11 @@ pub Pair is Shown {
   }
 }
 
+// Returns the pair as a journal wants it, as in "0 against 2: adjusted p = .048*".
+pub fn Pair.short_form(self) -> Text {
+  "{@first} against {@second}: adjusted {@adjusted.short_form()}"
+}
+
 pub spec fn is_compared(first: Int, second: Int, count: Int, control: Int?) -> Bool {
   0 <= first < count and match control {
     some(at) => second == at and first != at

@@ -24,6 +24,19 @@ test "three samples give three pairs, which print as a line each" {
   ]
 }
 
+test "a pair's short form has its positions and its adjusted p-value" {
+  expect pairwise([a, b, c], at_most).map(pair => pair.short_form()) == [
+    "0 against 1: adjusted p = .056",
+    "0 against 2: adjusted p = .048*",
+    "1 against 2: adjusted p = .245",
+  ]
+
+  expect pairwise([a, b, c], at_most, control: 1)[1].short_form()
+    == "2 against 1: adjusted p = .245"
+  expect pairwise([a, b, c], at_most, work_limit: 0)[1].short_form()
+    == "0 against 2: adjusted p = .042*"
+}
+
 test "the pairs are in order of the first sample, and then the second" {
   expect positions(pairwise([a, b, c, a], at_most))
     == [(0, 1), (0, 2), (0, 3), (1, 2), (1, 3), (2, 3)]
