@@ -45,13 +45,7 @@ pub fn PValue.short_form(self) -> Text {
   stars = "*".repeat([50, 10, 1].count(threshold => @compare_to_thousandths(threshold) < 0))
   if @compare_to_thousandths(1) < 0 { return "p < .001{stars}" }
   if @compare_to_thousandths(999) > 0 { return "p > .999" }
-
-  figure = match self {
-    :exact(ratio) => ".{ratio.nearest_thousandths().zero_pad(3)}"
-    :approximate(chance) => copy chance.to_fixed(3).trim_prefix("0")
-  }
-
-  "p = {figure}{stars}"
+  "p = .{@nearest_thousandths().zero_pad(3)}{stars}"
 }
 
 // Returns -1, 0 or 1 if the p-value is below, at or above n / 1,000.
@@ -66,6 +60,18 @@ fn PValue.compare_to_thousandths(self, n: Size) -> Int {
       // below it, so rounding the threshold changes no short form.
       threshold = F64(n) / 1000.0
       if chance < threshold { -1 } else if chance > threshold { 1 } else { 0 }
+    }
+  }
+}
+
+// The p-value must be from 0.001 to 0.999.
+fn PValue.nearest_thousandths(self) -> Int {
+  match self {
+    :exact(ratio) => ratio.nearest_thousandths()
+    :approximate(chance) => {
+      // A float has 53 bits, so one above 2^-10 is exactly a whole number over 2^62.
+      top = (chance * F64(1 << 62)).to_int() else panic("it's below 1")
+      Ratio { extreme: Nat.from_u64(u64(top)), all: Nat.from_u64(1 << 62) }.nearest_thousandths()
     }
   }
 }

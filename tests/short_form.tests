@@ -92,6 +92,9 @@ test "a float reads as the ratio that it equals, at and beside every figure and 
       // A float of at least 2^-11 is a whole number over 2^63.
       top = chance.ldexp(63).to_int() else panic("it's below 1")
       expect of_float(chance) == of_counts(Nat.from_u64(u64(top)), Nat.from_u64(1).shl(63))
+      if 0.001 <= chance <= 0.999 {
+        expect of_float(chance).trim_chars("*") == "p = {chance.to_fixed(3).trim_prefix("0")}"
+      }
     }
   }
 }
