@@ -42,10 +42,62 @@ fn three_digits(chance: F64) -> Text {
 // Returns the p-value as a journal wants it, as in "p = .048*" or "p < .001***", with no label. All
 // of it goes by the unrounded value.
 pub fn PValue.short_form(self) -> Text {
+  // Eight characters give the value, and the rest are the stars that it has earned.
+  claim result.size >= 8 and not result.bytes[..8].has('*')
+  claim result.size >= 8 and result.bytes[8..] == @earned_stars()
+  claim if @is_below_one_in(1000) {
+    result == "p < .001***"
+  } else if @is_nearly_one() {
+    result == "p > .999"
+  } else {
+    result.size >= 8 and result.bytes[..5] == "p = ." and 1 <= figure_in(result.bytes[5..8]) <= 999
+  }
+
+  claim if self is :exact(ratio) and not @is_below_one_in(1000) and not @is_nearly_one() {
+    result.size >= 8 and ratio.rounds_to(figure_in(result.bytes[5..8]))
+  }
+
   stars = "*".repeat([50, 10, 1].count(threshold => @compare_to_thousandths(threshold) < 0))
+  prove stars == @earned_stars()
   if @compare_to_thousandths(1) < 0 { return "p < .001{stars}" }
   if @compare_to_thousandths(999) > 0 { return "p > .999" }
-  "p = .{@nearest_thousandths().zero_pad(3)}{stars}"
+
+  figure = @nearest_thousandths()
+  prove 1 <= figure <= 999
+  digits = figure.zero_pad(3)
+  prove digits.size == 3 and figure_in(digits) == figure
+  "p = .{digits}{stars}"
+}
+
+spec fn PValue.is_below_one_in(self, n: u16) -> Bool {
+  match self {
+    :exact(ratio) => n * ratio.extreme.value() < ratio.all.value()
+    :approximate(chance) => chance < 1.0 / F64(n)
+  }
+}
+
+spec fn PValue.is_nearly_one(self) -> Bool {
+  match self {
+    :exact(ratio) => 1000 * ratio.extreme.value() > 999 * ratio.all.value()
+    :approximate(chance) => chance > 0.999
+  }
+}
+
+spec fn PValue.earned_stars(self) -> Str {
+  if @is_below_one_in(1000) { return "***" }
+  if @is_below_one_in(100) { return "**" }
+  if @is_below_one_in(20) { "*" } else { "" }
+}
+
+// Reads three digits, and gives -1 for anything else.
+spec fn figure_in(text: [u8]) -> Int {
+  if text.size != 3 or text.any(byte => not ('0' <= byte <= '9')) { return -1 }
+  100 * (text[0] - '0') + 10 * (text[1] - '0') + (text[2] - '0')
+}
+
+// The ratio is from half a thousandth below the figure to just under half a thousandth above it.
+spec fn Ratio.rounds_to(self, figure: Int) -> Bool {
+  (2 * figure - 1) * @all.value() <= 2000 * @extreme.value() < (2 * figure + 1) * @all.value()
 }
 
 // Returns -1, 0 or 1 if the p-value is below, at or above n / 1,000.
@@ -66,11 +118,15 @@ fn PValue.compare_to_thousandths(self, n: Size) -> Int {
 
 // The p-value must be from 0.001 to 0.999.
 fn PValue.nearest_thousandths(self) -> Int {
+  claim if not @is_below_one_in(1000) and not @is_nearly_one() { 1 <= result <= 999 }
+  claim if self is :exact(ratio) { ratio.rounds_to(result) }
+
   match self {
     :exact(ratio) => ratio.nearest_thousandths()
     :approximate(chance) => {
       // A float has 53 bits, so one above 2^-10 is exactly a whole number over 2^62.
       top = (chance * F64(1 << 62)).to_int() else panic("it's below 1")
+      prove if 0.001 <= chance <= 0.999 { (1 << 52) <= top <= (1 << 62) - (1 << 52) }
       Ratio { extreme: Nat.from_u64(u64(top)), all: Nat.from_u64(1 << 62) }.nearest_thousandths()
     }
   }
@@ -78,6 +134,8 @@ fn PValue.nearest_thousandths(self) -> Int {
 
 // A half rounds up.
 fn Ratio.nearest_thousandths(self) -> Int {
+  claim @rounds_to(result)
+
   division = @extreme.mul(Nat.from_u64(2000)).div_rem(@all) else panic("`all` isn't 0")
   halves = division.quotient.to_u64() else panic("a Ratio is at most 1")
   (Int(halves) + 1) / 2
