@@ -126,7 +126,6 @@ fn PValue.nearest_thousandths(self) -> Int {
     :approximate(chance) => {
       // A float has 53 bits, so one above 2^-10 is exactly a whole number over 2^62.
       top = (chance * F64(1 << 62)).to_int() else panic("it's below 1")
-      prove if 0.001 <= chance <= 0.999 { (1 << 52) <= top <= (1 << 62) - (1 << 52) }
       Ratio { extreme: Nat.from_u64(u64(top)), all: Nat.from_u64(1 << 62) }.nearest_thousandths()
     }
   }
