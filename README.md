@@ -83,6 +83,26 @@ largest product so far, or 1 if that's above 1.
 - An approximate p-value that's a NaN, below 0 or above 1 fails with `:not_a_p_value`, which gives
   the first one's position.
 
+## A short form for reports
+`short_form()` writes any p-value, or a pair, as a journal wants it.
+
+```stet
+found = ranktests.rank_sum([1, 2, 3, 4], [5, 6, 7, 8], (a, b) => a <= b)
+Console.print(found.p_value.short_form())  // p = .029*
+
+for pair in ranktests.pairwise(grades, (a, b) => a <= b) { Console.print(pair.short_form()) }
+// 0 against 1: adjusted p = .056
+// 0 against 2: adjusted p = .048*
+// 1 against 2: adjusted p = .245
+```
+
+- **The figure has three places,** and a half rounds up. Below 0.001 it reads `p < .001`, and above
+  0.999 it reads `p > .999`.
+- **There's one star below 0.05,** two below 0.01 and three below 0.001.
+- **All of it goes by the unrounded value.** So 0.04996 reads `p = .050*`, while 0.05 and 0.05004
+  read `p = .050`.
+- **It doesn't say whether the p-value is approximate,** so check `is_exact()` before you report one.
+
 ## The work limit
 Each test takes a `work_limit`, in steps of about one operation on a 64-bit word. Memory is charged
 as steps too, but only for the largest table, and a count holds a few at once. The meter reads no
@@ -180,6 +200,11 @@ Proved for `adjust`:
 - No result is above 1, or below its own p-value. For an exact p-value in a list with an approximate
   one, that it isn't below is only tested.
 
+Proved for a p-value's `short_form`, of the text that it returns:
+- It has each star just when the unrounded value is below that star's threshold, and the right one
+  of `<`, `=` and `>`.
+- A figure after `p = ` is from .001 to .999. For an exact p-value, it's the ratio correctly rounded.
+
 Checked on every call: an exact p-value is above 0 and at most 1, and no count overflows its words.
 
 Only tested:
@@ -190,7 +215,8 @@ Only tested:
 - the approximations, U, H, the positive rank total and the mean ranks, against the textbook's
   formulas
 - that approximate adjusted values are Holm's figures, and equal for equal p-values
-- a Kruskal-Wallis result's matchups, turning a p-value into a float or text, and printing a pair
+- a Kruskal-Wallis result's matchups, turning a p-value into a float, and printing one or a pair
+- the rounding in an approximate p-value's short form, and a pair's short form
 - that a whole result survives relabeling
 - what the meter is asked for: that the largest table's memory is charged, and that a count gives up
   early only when its work wouldn't fit
