@@ -164,14 +164,14 @@ proved.stet states the main claims. They're about calls that return or fail, and
 panic. The code is the same for every type, but the proofs are for the types named here.
 
 Proved for Ints, compared by `<=`:
-- **An exact p-value is right,** from your samples down to the carries between words. Its two counts
+- **An exact p-value is right,** from ranking your samples to the final ratio. Its two counts
   are those of trying every arrangement, with the ties as they fell:
   - for `rank_sum`, every choice of the first sample's ranks, and those whose total is at least as
     extreme
   - for `signed_rank`, every choice of signs, and those whose total is at least as extreme
-  - for `kruskal_wallis`, every deal into groups of your sizes, and those whose sum of
-    total² / size, with which H rises, is at least yours. For two samples, they're the two-sided
-    rank-sum test's counts.
+  - for `kruskal_wallis`, every way to share the ranks among groups of your sizes, and those that are
+    at least as uneven as yours. That goes by the sum of each group's rank total² / size, which
+    rises with H. For two samples, the counts are the two-sided rank-sum test's.
 - Samples are refused just when one is empty, there are fewer than two, or a control isn't one of
   them, and the problem says which.
 - `pairwise` compares just the pairs described above, each once and in order. Each pair's own result
@@ -180,16 +180,15 @@ Proved for Ints, compared by `<=`:
 - The matchups of `rank_sum` and `signed_rank` count each pair once, for the right side.
 - Each value gets the average of the places that it and its ties cover, and relabeling in the same
   order leaves every rank unchanged. Differences are ranked by their true magnitudes.
-- The count gets your whole `work_limit`. A result is approximate only if the meter refused some
-  work, which it does only if it's asked for more steps than are left.
+- A count gets your whole `work_limit`, and a test's result is approximate only if the count asked
+  for more steps than were left. How many it asks for is only tested.
 
 Proved for F64s, compared by `<=`: `rank_sum` and `kruskal_wallis` refuse those same cases and any
-NaN, and nothing else.
+NaN, and nothing else. That the p-values of floats are right is only tested.
 
 Proved for Ints, under any comparison whose answer depends only on the two values: `rank_sum` and
 `kruskal_wallis` accept nonempty samples of at most 200 values in all just when the comparison puts
-them in order. Ranking that many never gives ranks that it contradicts, since each call checks them.
-`pairwise` accepts that many only if they're in order all together.
+them in order. `pairwise` accepts up to 200 values only if they're in order all together.
 
 Proved for `adjust`:
 - It refuses just an approximate p-value that's a NaN, below 0 or above 1, and gives the first one's
@@ -202,25 +201,26 @@ Proved for `adjust`:
 
 Proved for a p-value's `short_form`, of the text that it returns:
 - It has each star just when the unrounded value is below that star's threshold, and the right one
-  of `<`, `=` and `>`.
+  of `<`, `=` and `>`. An approximation's stars can still differ from the exact p-value's.
 - A figure after `p = ` is from .001 to .999. For an exact p-value, it's the ratio correctly rounded.
 
-Checked on every call: an exact p-value is above 0 and at most 1, and no count overflows its words.
+Checked on every call: an exact p-value is above 0 and at most 1, and no count overflows. With at
+most 200 values in all, the ranks agree with your comparison for every pair.
 
 Only tested:
-- that small samples and the three promised shapes get an exact result, since the claims would let
-  every count run out of work. When they do get one, the proofs above cover it.
+- that small samples and the three "always exact" shapes get an exact result. The proofs say that
+  it's right when they do, but not that any count fits the work limit.
 - that good data causes no panic, and that other types and comparisons work, which includes
-  `signed_rank` refusing a NaN and the checks of a comparison above 200 values
+  `signed_rank` and `pairwise` refusing a NaN, and the checks of a comparison above 200 values
 - the approximations, U, H, the positive rank total and the mean ranks, against the textbook's
   formulas
 - that approximate adjusted values are Holm's figures, and equal for equal p-values
 - a Kruskal-Wallis result's matchups, turning a p-value into a float, and printing one or a pair
 - the rounding in an approximate p-value's short form, and a pair's short form
 - that a whole result survives relabeling
-- what the meter is asked for: that the largest table's memory is charged, and that a count gives up
-  early only when its work wouldn't fit
-- the table of reach, on one sample for each size. Time and memory were measured by hand.
+- that a count charges its work and its largest table's memory to the limit, and gives up early only
+  when its work wouldn't fit
+- the table of sizes that were exact, on one sample for each. Time and memory were measured by hand.
 
 The exact counts are tested too, against trying every arrangement of small samples, and against
 separate programs at some of the largest sizes.
