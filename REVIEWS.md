@@ -38,3 +38,49 @@ README.md or NOTES.md names each of these, so they aren't counted as bugs. The w
    `0 wins, 10,100 ties, 0 losses` and `1 (exact)`, though every one is below every nine. With 98 of
    each it's refused, and so it is with `<=`. Should it be refused at any size? If not, the first
    sentence of NOTES.md's rule 6 says too much.
+
+## 2027-01-06, of commit 4a8c197
+**One bug found.** It needs millions of values and a work limit far above the default.
+
+### Bug: rank-sum panics on very large samples when the limit is raised
+- **Input:** 4 events in 1,500,000 against none in 1,500,000.
+  ```stet
+  first = List.filled_by(1_500_000, i => if i < 4 { 1 } else { 0 })
+  second = List.filled(1_500_000, 0)
+  ranktests.rank_sum(first, second, (a, b) => a <= b, work_limit: 2000 * ranktests.default_work_limit)
+  ```
+  The default limit, and 1,000 times it, give `0.0455 (approximate)`, which wrongly earns a star. For
+  rare events, README.md says to "raise the limit until the result is exact".
+- **Right answer:** `0.125 (exact)`, the chance that all four events fall in one sample, which is
+  2 × C(1,500,000, 4) / C(3,000,000, 4). If the count would pass the limit, it's a labeled
+  approximation. NOTES.md's rules 6 and 7 accept this data and this limit.
+- **What it did:** it ran for five minutes, and then ended the caller's program with
+  `stopped: Overflow` at core/rank_sum.stet:157, "The result doesn't fit its integer type."
+
+At that limit, `kruskal_wallis` panics in the same way on two such samples of 1,350,000. With
+1,300,000 in each, `rank_sum` gives `0.125 (exact)`.
+
+### What else I tried
+I installed the package in another project with `stet add`, and called it from there. None of this
+showed a fault.
+- 300 sign tests of up to 12,000 pairs and two-level rank-sum tests of up to 4,000 a side, at 20
+  times the default limit. Each ratio equaled the binomial or hypergeometric one.
+- 300 small inputs at 30 limits each. Each had one approximation and one exact answer, and a higher
+  limit never made it approximate again.
+- 222 samples whose groups really differ, up to no overlap, at 19 of the sizes in README.md's table
+  and with every alternative. All were labeled exact.
+- 500 tasks calling at once, Bools as values, 1,000 samples in pairs (2.4 seconds), 100 samples
+  against a control of 1,000,000 (19 seconds), and printing a p-value of 2,600,000 bits.
+
+### Known gaps, for the owner to decide
+The first review's two gaps still stand. README.md names these as well, so they aren't counted as bugs.
+
+1. **Float differences that should tie can change an exact p-value a lot.** Five pairs that go from
+   0.1 to 0.2, and one from 0.3 to 0.2, give `0.0625 (exact)`. In whole tenths they give
+   `0.219 (exact)`. Is README.md's warning enough?
+2. **Raising the limit can be slow, and nothing says how far to raise it.** 4 events against none took
+   0.3 seconds with 50,000 a side, 5 with 200,000 and 229 with 1,300,000. A Python script for just
+   that case got both unreduced counts in about a second. Kruskal-Wallis on three untied groups of 30
+   took 43 seconds and 2 GB at 40 times the default, and was still approximate.
+3. **`adjust` has no limit, and is slow on the ratios of large samples.** 10,000 p-values from rare
+   events in about 20,000 a side took 20 seconds. The tests that make them take much longer still.
