@@ -1,5 +1,5 @@
 import big { Nat }
-import ranktests { PValue, Ratio, kruskal_wallis, rank_sum, signed_rank }
+import ranktests { PValue, Ratio, adjust, kruskal_wallis, pairwise, rank_sum, signed_rank }
 import sim
 import tasks
 import ./model { exact }
@@ -120,4 +120,39 @@ test "an approximate result keeps its label, which its short form leaves out" {
   p = rank_sum(span(1, 4), span(5, 8), at_most, work_limit: 0).p_value
   expect p.short_form() == "p = .030*"
   expect "{p}" == "0.0304 (approximate)"
+}
+
+test "an approximation of rare events can't pass for a count" {
+  (treated, control) = (List.filled(4, 1) + List.filled(49_996, 0), List.filled(50_000, 0))
+  expect of_rank_sum(treated, control) == "p = .045* (approximate)"
+
+  counted = rank_sum(treated, control, at_most, work_limit: 4 * ranktests.default_work_limit)
+  expect counted.p_value.short_form() == "p = .125"
+}
+
+test "each test's approximation is labeled after its stars, whatever its sign" {
+  ratings = rank_sum([4, 5, 5, 3, 5], [2, 3, 1, 3, 4], at_most, work_limit: 0).p_value
+  expect ratings.short_form() == "p = .041* (approximate)"
+  expect "{ratings}" == "0.0413 (approximate)"
+
+  expect of_rank_sum([1] + List.filled(19_999, 0), [1] + List.filled(1_999_999, 0))
+    == "p < .001*** (approximate)"
+  expect rank_sum([3, 3], [3, 3], at_most, work_limit: 0).p_value.short_form()
+    == "p > .999 (approximate)"
+  expect signed_rank(span(1, 10), work_limit: 0).p_value.short_form() == "p = .006** (approximate)"
+  expect kruskal_wallis([[1], [2], span(3, 5002)], at_most).p_value.short_form()
+    == "p = .050* (approximate)"
+}
+
+test "a pair is labeled by its adjusted p-value, even where its own is exact" {
+  found = pairwise([span(1, 5), span(6, 10), span(11, 1010), span(12, 1011)], at_most)
+  expect found[0].p_value.short_form() == "p = .008**"
+  expect found[0].short_form() == "0 against 1: adjusted p = .016* (approximate)"
+  expect found[1].short_form() == "0 against 2: adjusted p < .001*** (approximate)"
+  expect found[5].short_form() == "2 against 3: adjusted p = .938 (approximate)"
+}
+
+test "an exact p-value is labeled once it's adjusted with an approximate one" {
+  expect adjust([exact(1, 100), :approximate(0.5)]).map(p => p.short_form())
+    == ["p = .020* (approximate)", "p = .500 (approximate)"]
 }
