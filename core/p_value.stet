@@ -42,6 +42,9 @@ fn three_digits(chance: F64) -> Text {
 // Returns the p-value as a journal wants it, as in "p = .048*" or "p < .001***", with no label. All
 // of it goes by the unrounded value.
 pub fn PValue.short_form(self) -> Text {
+  // An approximation never passes for a count, nor a count for an approximation.
+  claim result.ends_with(" (approximate)") == (self is :approximate(_))
+
   // Eight characters give the value, and the rest are the stars that it has earned.
   claim result.size >= 8 and not result.bytes[..8].has('*')
   claim result.size >= 8 and result.bytes[8..] == @earned_stars()

@@ -22,6 +22,8 @@ pub Pair is Shown {
 
 // Returns the pair as a journal wants it, as in "0 against 2: adjusted p = .048*".
 pub fn Pair.short_form(self) -> Text {
+  claim result.ends_with(" (approximate)") == (@adjusted is :approximate(_))
+
   "{@first} against {@second}: adjusted {@adjusted.short_form()}"
 }
 
