@@ -1,10 +1,5 @@
 # Notes
 
-## Open question
-- Should the short form of an approximate p-value carry a mark? It has none, since it was asked for
-  "any p-value" and without "the word in brackets". Rules 4 and 9 are read as being about the result,
-  which keeps its label. But someone who only sees `p = .045*` can't tell that it wasn't counted.
-
 ## Rules that must always hold
 1. Only the order of my values matters. Relabeling them in a way that keeps their order leaves an
    unpaired test's result identical, and a comparison in pairs too.
@@ -35,6 +30,8 @@
     threshold: 0.05, 0.01 or 0.001.
 13. In a short form, a figure after `p = ` is the value correctly rounded to three places, with a half
     going up, and is never .000 or 1.000.
+14. A short form says `(approximate)` just when its p-value is approximate. A pair's goes by its
+    adjusted p-value.
 
 ## Other rules
 - A two-sided test counts the totals that are at least as far from the mean as the observed one. It
@@ -52,9 +49,9 @@
 - A p-value prints with three significant digits, or as "<1e-300". One too small for a float has a
   `value()` of 0, though an exact one's ratio is still right.
 - An approximate p-value's short form goes by the float's exact value. The float 0.0045 is a little
-  under 9/2,000, so it reads `p = .004**`, where that ratio reads `p = .005**`.
+  under 9/2,000, so it reads `p = .004** (approximate)`, where that ratio reads `p = .005**`.
 - Asking for the short form of a hand-made NaN panics, as printing it does. A hand-made value below 0
-  reads `p < .001***`, and one above 1 reads `p > .999`.
+  reads `p < .001*** (approximate)`, and one above 1 reads `p > .999 (approximate)`.
 - Infinite differences are accepted, and rank above all others.
 - Above 200 values, a comparison is checked on each value with itself, with its neighbors in sorted
   order, with both ends of its tie and with the values on either side of that tie.

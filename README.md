@@ -90,6 +90,9 @@ largest product so far, or 1 if that's above 1.
 found = ranktests.rank_sum([1, 2, 3, 4], [5, 6, 7, 8], (a, b) => a <= b)
 Console.print(found.p_value.short_form())  // p = .029*
 
+rough = ranktests.rank_sum([1, 2, 3, 4], [5, 6, 7, 8], (a, b) => a <= b, work_limit: 0)
+Console.print(rough.p_value.short_form())  // p = .030* (approximate)
+
 for pair in ranktests.pairwise(grades, (a, b) => a <= b) { Console.print(pair.short_form()) }
 // 0 against 1: adjusted p = .056
 // 0 against 2: adjusted p = .048*
@@ -101,7 +104,8 @@ for pair in ranktests.pairwise(grades, (a, b) => a <= b) { Console.print(pair.sh
 - **There's one star below 0.05,** two below 0.01 and three below 0.001.
 - **All of it goes by the unrounded value.** So 0.04996 reads `p = .050*`, while 0.05 and 0.05004
   read `p = .050`.
-- **It doesn't say whether the p-value is approximate,** so check `is_exact()` before you report one.
+- **An approximate p-value ends in `(approximate)`,** after any stars, and an exact one has no label.
+  A pair goes by its adjusted p-value, so it can be labeled even where its own is exact.
 
 ## The work limit
 Each test takes a `work_limit`, in steps of about one operation on a 64-bit word. Memory is charged
@@ -200,6 +204,8 @@ Proved for `adjust`:
   one, that it isn't below is only tested.
 
 Proved for a p-value's `short_form`, of the text that it returns:
+- It ends in `(approximate)` just when the p-value is approximate. A pair's does just when its
+  adjusted p-value is.
 - It has each star just when the unrounded value is below that star's threshold, and the right one
   of `<`, `=` and `>`. An approximation's stars can still differ from the exact p-value's.
 - A figure after `p = ` is from .001 to .999. For an exact p-value, it's the ratio correctly rounded.
@@ -216,7 +222,7 @@ Only tested:
   formulas
 - that approximate adjusted values are Holm's figures, and equal for equal p-values
 - a Kruskal-Wallis result's matchups, turning a p-value into a float, and printing one or a pair
-- the rounding in an approximate p-value's short form, and a pair's short form
+- the rounding in an approximate p-value's short form, and all but the label of a pair's
 - that a whole result survives relabeling
 - that a count charges its work and its largest table's memory to the limit, and gives up early only
   when its work wouldn't fit

@@ -39,19 +39,20 @@ fn three_digits(chance: F64) -> Text {
   "{F64.from_decimal(digits, exponent - 2)}"
 }
 
-// Returns the p-value as a journal wants it, as in "p = .048*" or "p < .001***", with no label. All
-// of it goes by the unrounded value.
+// Returns the p-value as a journal wants it, as in "p = .048*" or "p < .001*** (approximate)".
+// All of it goes by the unrounded value.
 pub fn PValue.short_form(self) -> Text {
   // An approximation never passes for a count, nor a count for an approximation.
   claim result.ends_with(" (approximate)") == (self is :approximate(_))
 
-  // Eight characters give the value, and the rest are the stars that it has earned.
+  // Eight characters give the value, and the rest are the stars that it has earned and any label.
+  spec ending = if self is :approximate(_) { " (approximate)" } else { "" }
   claim result.size >= 8 and not result.bytes[..8].has('*')
-  claim result.size >= 8 and result.bytes[8..] == @earned_stars()
+  claim result.size >= 8 and result.bytes[8..] == @earned_stars().bytes + ending.bytes
   claim if @is_below_one_in(1000) {
-    result == "p < .001***"
+    result.bytes == "p < .001***".bytes + ending.bytes
   } else if @is_nearly_one() {
-    result == "p > .999"
+    result.bytes == "p > .999".bytes + ending.bytes
   } else {
     result.size >= 8 and result.bytes[..5] == "p = ." and 1 <= figure_in(result.bytes[5..8]) <= 999
   }
@@ -62,14 +63,15 @@ pub fn PValue.short_form(self) -> Text {
 
   stars = "*".repeat([50, 10, 1].count(threshold => @compare_to_thousandths(threshold) < 0))
   prove stars == @earned_stars()
-  if @compare_to_thousandths(1) < 0 { return "p < .001{stars}" }
-  if @compare_to_thousandths(999) > 0 { return "p > .999" }
+  label = if @is_exact() { "" } else { " (approximate)" }
+  if @compare_to_thousandths(1) < 0 { return "p < .001{stars}{label}" }
+  if @compare_to_thousandths(999) > 0 { return "p > .999{label}" }
 
   figure = @nearest_thousandths()
   prove 1 <= figure <= 999
   digits = figure.zero_pad(3)
   prove digits.size == 3 and figure_in(digits) == figure
-  "p = .{digits}{stars}"
+  "p = .{digits}{stars}{label}"
 }
 
 spec fn PValue.is_below_one_in(self, n: u16) -> Bool {

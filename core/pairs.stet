@@ -20,7 +20,8 @@ pub Pair is Shown {
   }
 }
 
-// Returns the pair as a journal wants it, as in "0 against 2: adjusted p = .048*".
+// Returns the pair as a journal wants it, as in "0 against 2: adjusted p = .048*". Its label,
+// like its figure, is the adjusted p-value's.
 pub fn Pair.short_form(self) -> Text {
   claim result.ends_with(" (approximate)") == (@adjusted is :approximate(_))
 

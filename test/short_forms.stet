@@ -26,7 +26,8 @@ fn main() {
   start = Clock.monotonic()
   var starred = 0
   for i in 0..1_000_000 {
-    if PValue.approximate(F64(i) / 1e6).short_form().ends_with("*") { starred += 1 }
+    found = PValue.approximate(F64(i) / 1e6).short_form()
+    if found.ends_with("* (approximate)") { starred += 1 }
   }
 
   Console.print("a million short forms: {Clock.monotonic() - start}")

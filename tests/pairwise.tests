@@ -34,7 +34,7 @@ test "a pair's short form has its positions and its adjusted p-value" {
   expect pairwise([a, b, c], at_most, control: 1)[1].short_form()
     == "2 against 1: adjusted p = .245"
   expect pairwise([a, b, c], at_most, work_limit: 0)[1].short_form()
-    == "0 against 2: adjusted p = .042*"
+    == "0 against 2: adjusted p = .042* (approximate)"
 }
 
 test "the pairs are in order of the first sample, and then the second" {

@@ -13,7 +13,12 @@ fn of_rank_sum(first: [Int], second: [Int]) -> Text {
 
 fn of_ratio(extreme: Int, all: Int) -> Text { exact(extreme, all).short_form() }
 fn of_counts(extreme: Nat, all: Nat) -> Text { PValue.exact(Ratio { extreme, all }).short_form() }
-fn of_float(chance: F64) -> Text { PValue.approximate(chance).short_form() }
+
+// Returns what comes before the label, which every float's short form must have.
+fn of_float(chance: F64) -> Text {
+  PValue.approximate(chance).short_form().strip_suffix(" (approximate)")
+    else panic("{chance} has no label")
+}
 
 test "each test's p-value has a short form" {
   expect of_rank_sum([4, 5, 5, 3, 5], [2, 3, 1, 3, 4]) == "p = .056"
@@ -113,12 +118,14 @@ test of_float {
 
 test "a NaN has no short form" {
   sim.allow_panics(1)
-  expect tasks.isolated(() => of_float(F64.nan())) fails tasks.StopReport { .. }
+  expect tasks.isolated(() => PValue.approximate(F64.nan()).short_form()) fails tasks.StopReport {
+    ..,
+  }
 }
 
-test "an approximate result keeps its label, which its short form leaves out" {
+test "an approximate result has its label in both forms" {
   p = rank_sum(span(1, 4), span(5, 8), at_most, work_limit: 0).p_value
-  expect p.short_form() == "p = .030*"
+  expect p.short_form() == "p = .030* (approximate)"
   expect "{p}" == "0.0304 (approximate)"
 }
 
