@@ -1,0 +1,47 @@
+// Counts 4 events against none in samples of over a million, at raised work limits. Each count
+// takes minutes, so run this by hand: `stet build slow/large_samples.stet -o tmp/slow && tmp/slow`.
+import big { Nat }
+import ranktests { PValue, default_work_limit }
+
+const largest_limit = 1 << 56
+
+data Surprise { what: Text }
+
+// An event is a 1 among 0s.
+fn events(count: Size, size: Size) -> List<Int> {
+  List.filled_by(size, i => if i < count { 1 } else { 0 })
+}
+
+fn at_most(a: Int, b: Int) -> Bool { a <= b }
+
+// The ways to give each of four events its own place among n.
+fn placings(n: Size) -> Nat {
+  var ways = Nat.from_u64(1)
+  for placed in 0..4 { ways = ways.mul(Nat.from_u64(u64(n - placed))) }
+  ways
+}
+
+// The p-value is the chance that all four events fall in one sample, or all in the other.
+fn check_exact(what: Str, p: PValue, size: Size, digits: Str) {
+  Console.print("{what}: {p}")
+  :exact(ratio) = p else fail Surprise { what }
+  if ratio.extreme.mul(placings(2 * size)) != ratio.all.mul(placings(size).shl(1))
+      or p.value().to_fixed(8) != digits {
+    fail Surprise { what }
+  }
+}
+
+fn main() {
+  (treated, control) = (events(4, 1_500_000), events(0, 1_500_000))
+  rough = ranktests.rank_sum(treated, control, at_most).p_value
+  if "{rough}" != "0.0455 (approximate)" { fail Surprise { what: "by default, {rough}" } }
+
+  for limit in [2000 * default_work_limit, largest_limit] {
+    p = ranktests.rank_sum(treated, control, at_most, work_limit: limit).p_value
+    check_exact("rank-sum at {limit}", p, 1_500_000, "0.12499975")
+  }
+
+  samples = [events(4, 1_350_000), events(0, 1_350_000)]
+  p = ranktests.kruskal_wallis(samples, at_most, largest_limit).p_value
+  check_exact("Kruskal-Wallis", p, 1_350_000, "0.12499972")
+}
