@@ -1,3 +1,4 @@
+import random
 import ./work { OverLimit }
 
 // Working out `all` for these takes minutes, so this starts after it, with no steps left.
@@ -17,4 +18,29 @@ test "half of millions of values is past the limit, and doesn't overflow" {
     edit binomials,
     edit budget,
   ) fails OverLimit { .. }
+}
+
+// Counts the samples of the same size whose total is milder than this one's.
+fn milder_than(sample: [Int], ranks: [Int], alternative: Alternative) -> Nat {
+  var binomials = Binomials(), budget = Budget(1 << 56)
+  milder = total_of(sample, ranks.size).milder(alternative)
+  count_samples(ranks, sample.size, milder, 256, edit binomials, edit budget)
+}
+
+// Choosing nearly all of a pool makes the highest scores that it can have, yet takes little work.
+// Choosing the few that are left out makes low ones, and has to give the same count.
+test "however high the scores, a sample counts as the values that it leaves out do" (seed: u64) {
+  var rng = random.new(seed)
+  size = 1_700_000 + rng.below(1_000_000)
+  (low, high) = (rng.below(4), rng.below(4))
+
+  // One large tie has a few different values on each side of it, and some of those go first.
+  var ranks = List.filled_by(low, i => 2 * (i + 1)) + List.filled_by(high, i => 2 * (size - i))
+  rng.shuffle(edit ranks)
+  ranks.grow_to(size, low + 1 + size - high)
+
+  few = 2 + rng.below(5)
+  alternative = Alternative.all[rng.below(3)]
+  expect milder_than(ranks[few..], ranks, alternative)
+    == milder_than(ranks[..few], ranks, alternative.reversed())
 }
