@@ -14,15 +14,16 @@ import ./work { Budget, allocation_steps }
 const entry_steps = 3
 
 // `size` items that each score `score`.
-pub data Block { score: Int, size: Size } where score > 0
+pub data Block { score: i128, size: Size } where score > 0
 
 // Only the totals that occur are stored, in rising order, so heavy ties make a small table.
-// `counts` has `width` words for each of them.
-pub type Distribution { totals: List<Int>, counts: List<u64>, width: Size }
+// `counts` has `width` words for each of them. A total is charged as one word, though it takes two,
+// since charging more would turn some exact p-values into approximations.
+pub type Distribution { totals: List<i128>, counts: List<u64>, width: Size }
   claim @counts.size == @totals.size * @width
   claim is_rising(@totals)
 
-spec fn is_rising(totals: [Int]) -> Bool {
+spec fn is_rising(totals: [i128]) -> Bool {
   every j in 0..totals.size {
     totals[j] >= 0 and every i in 0..j { totals[i] <= totals[j] }
   }
@@ -56,7 +57,7 @@ pub spec fn Distribution.is_of(self, start: Start, scores: [Int], highest: Int) 
 pub fn Distribution.of(
   start: Start,
   blocks: [Block],
-  highest: Int,
+  highest: i128,
   max_bits: Size,
   edit binomials: Binomials,
   edit budget: Budget,
@@ -110,7 +111,7 @@ pub fn Distribution.of(
 fn ways_to_take(
   size: Size,
   fewest: Size,
-  most: Int,
+  most: i128,
   edit binomials: Binomials,
   edit budget: Budget,
 ) -> List<Nat> {
@@ -121,7 +122,7 @@ fn ways_to_take(
   }
 
   var ways = List<Nat>()
-  for taken in fewest..=min(size, most) {
+  for taken in fewest..=Int(min(size, most)) {
     invariant ways.size == taken - fewest
 
     ways.push(binomials.choose(size, taken, edit budget))
@@ -136,7 +137,12 @@ pub fn Distribution.size(self) -> Size { @totals.size }
 
 // Returns the number of ways to take a subset from each table with a joint total of at most
 // `limit`.
-pub fn Distribution.pairs_up_to(self, other: Distribution, limit: Int, edit budget: Budget) -> Nat {
+pub fn Distribution.pairs_up_to(
+  self,
+  other: Distribution,
+  limit: i128,
+  edit budget: Budget,
+) -> Nat {
   claim if succeeds { result.value() == @pairs(other, limit) }
 
   // A sum of fewer than 2^64 counts needs one more word than they do.
@@ -172,8 +178,8 @@ pub fn Distribution.pairs_up_to(self, other: Distribution, limit: Int, edit budg
 fn Distribution.extended(
   self,
   ways: [Nat],
-  score: Int,
-  highest: Int,
+  score: i128,
+  highest: i128,
   width: Size,
   edit budget: Budget,
 ) -> Distribution {
@@ -208,7 +214,7 @@ fn Distribution.extended(
 fn Distribution.scaled(
   self,
   factor: Nat,
-  highest: Int,
+  highest: i128,
   width: Size,
   edit budget: Budget,
 ) -> Distribution {
@@ -253,8 +259,8 @@ fn Distribution.scaled(
 fn Distribution.merged(
   self,
   other: Distribution,
-  shift: Int,
-  highest: Int,
+  shift: i128,
+  highest: i128,
   width: Size,
   edit budget: Budget,
 ) -> Distribution {
@@ -270,7 +276,7 @@ fn Distribution.merged(
   budget.spend(2 * allocation_steps + i128(@size() + others) * (entry_steps + width))
   budget.hold(i128(@size() + others) * (1 + width))
 
-  var totals = List<Int>(), counts = List<u64>(), i = 0, j = 0
+  var totals = List<i128>(), counts = List<u64>(), i = 0, j = 0
   totals.reserve(@size() + others)
   counts.reserve((@size() + others) * width)
   while i < @size() or j < others {
@@ -326,7 +332,7 @@ fn Distribution.merged(
   Distribution { totals, counts, width }
 }
 
-fn Distribution.size_up_to(self, highest: Int) -> Size {
+fn Distribution.size_up_to(self, highest: i128) -> Size {
   claim result == @totals.size or (result < @totals.size and @totals[result] > highest)
 
   @totals.partition_point(total => total <= highest)

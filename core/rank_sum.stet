@@ -151,8 +151,9 @@ fn count_samples(
   }
 
   // Each value scores its rank and a bonus that's more than any rank total, so a subset's score
-  // says both how many values it has and what their ranks add up to.
-  bonus = size * 2 * ranks.size + 1
+  // says both how many values it has and what their ranks add up to. That's about 2 * size^2 times
+  // the number of ranks, which fits an i128, since no limit pays for `all` if size is over 2^30.
+  bonus = i128(size) * 2 * ranks.size + 1
   blocks = subsets.blocks_of_ranks(ranks, bonus)
   scores = Span { lowest: bonus * size + span.lowest, highest: bonus * size + span.highest }
 

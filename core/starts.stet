@@ -5,12 +5,12 @@ import ./arrangements { repeated, subsets_up_to }
 import ./binomials { binomial }
 
 // `size` items that each score `score`, of which a subset takes at least `fewest`.
-pub data Start { score: Int, size: Size, fewest: Size } where score > 0 and fewest <= size
+pub data Start { score: i128, size: Size, fewest: Size } where score > 0 and fewest <= size
 
 pub fn Start.empty() -> Start { Start { score: 1, size: 0, fewest: 0 } }
 
 // Returns the least total of any subset.
-pub fn Start.lowest(self) -> Int { @fewest * @score }
+pub fn Start.lowest(self) -> i128 { @fewest * @score }
 
 // The rest is for the proofs, and is never compiled.
 

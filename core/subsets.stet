@@ -10,7 +10,7 @@ import ./starts { Start }
 import ./work { Budget }
 
 // The totals from `lowest` to `highest`, including both. It's empty if `highest` is lower.
-pub data Span { lowest: Int, highest: Int }
+pub data Span { lowest: i128, highest: i128 }
 
 // The number of subsets of some items whose scores add up to a total in this span.
 pub spec fn Span.subsets(self, scores: [Int]) -> Int {
@@ -19,7 +19,7 @@ pub spec fn Span.subsets(self, scores: [Int]) -> Int {
 }
 
 // Makes an item for each rank, which scores that rank and a bonus.
-pub fn blocks_of_ranks(ranks: [Int], bonus: Int) -> List<Block> {
+pub fn blocks_of_ranks(ranks: [Int], bonus: i128) -> List<Block> {
   claim is_permutation(scores_of(result), raised(ranks, bonus))
 
   ties = ranking.ties_of(ranks)
@@ -72,21 +72,21 @@ pub fn count(
 
 // Leaves out the subsets that take so few of a block's items that they'd fall short of `lowest`,
 // even with all the others.
-fn start_toward(lowest: Int, block: Block, others: [Block]) -> Start {
+fn start_toward(lowest: i128, block: Block, others: [Block]) -> Start {
   proved require lowest >= 0
   claim result.score == block.score and result.size == block.size
   claim result.fewest == 0 or result.fewest * block.score + scores_of(others).sum() <= lowest
   claim result.fewest * block.score <= lowest
 
   proof total_score(others)
-  needed = lowest - others.sum(other => i128(other.score) * other.size)
-  fewest = if needed <= 0 { 0 } else { min(Int(needed) / block.score, block.size) }
+  needed = lowest - others.sum(other => other.score * other.size)
+  fewest = if needed <= 0 { 0 } else { Int(min(needed / block.score, block.size)) }
   Start { score: block.score, size: block.size, fewest }
 }
 
 // Returns where to cut the blocks so that the two tables are of about one size, if the front one
 // starts with `first`. Any cut gives the same count.
-fn balanced_split(first: Block, blocks: [Block], highest: Int) -> Size {
+fn balanced_split(first: Block, blocks: [Block], highest: i128) -> Size {
   var front = Guess {}.adding(first, highest), back = Guess {}, start = 0, end = blocks.size
   while start < end {
     longer_front = front.adding(blocks[start], highest)
@@ -107,7 +107,7 @@ fn balanced_split(first: Block, blocks: [Block], highest: Int) -> Size {
 // each. With more, totals coincide, and there are about as many as the cube of the items.
 type Guess { choices: F64 = 1.0, items: F64 = 0.0 }
 
-fn Guess.adding(self, block: Block, highest: Int) -> Guess {
+fn Guess.adding(self, block: Block, highest: i128) -> Guess {
   most = min(block.size, highest / block.score)
   Guess { choices: @choices * F64(most + 1), items: @items + F64(block.size) }
 }

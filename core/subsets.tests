@@ -9,7 +9,7 @@ fn metered(blocks: [Block], span: Span, limit: Size = 1 << 40) -> (Nat, Int) {
 
 // The textbook program, which takes one item at a time and has a big.Nat for every total.
 fn plain_count(blocks: [Block], span: Span) -> Nat {
-  var counts = List.filled(max(span.highest, 0) + 1, Nat.zero())
+  var counts = List.filled(Int(max(span.highest, 0)) + 1, Nat.zero())
   counts[0] = Nat.from_u64(1)
   for block in blocks {
     for _ in 0..block.size {

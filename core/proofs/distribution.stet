@@ -13,7 +13,7 @@ spec fn count_at(counts: [u64], width: Int, i: Int) -> Int {
 }
 
 // Adds up the counts of those of the first n totals that are at most `limit`.
-spec fn first_up_to(totals: [Int], counts: [u64], width: Int, n: Int, limit: Int) -> Int {
+spec fn first_up_to(totals: [i128], counts: [u64], width: Int, n: Int, limit: Int) -> Int {
   if n <= 0 or n > totals.size { return 0 }
   first_up_to(totals, counts, width, n - 1, limit)
     + if totals[n - 1] <= limit { count_at(counts, width, n - 1) } else { 0 }
