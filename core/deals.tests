@@ -41,6 +41,24 @@ test "every deal is counted once when counts take several words" {
   expect tally.accepted == tally.all and tally.all.limbs.size == 6
 }
 
+type Huge = Int where 1 << 32 <= it <= 1 << 54
+
+test "every deal hands out every rank in ties of any size" (low: Huge, high: Huge, a: Few, b: Few) {
+  values = low + high
+  ties = [Tie { rank: low + 1, size: low }, Tie { rank: low + 1 + values, size: high }]
+  var budget = Budget(1 << 56)
+  tally = count(
+    ties,
+    [a, b, values - a - b],
+    hands => hands.sum(hand => i128(hand.total)) == i128(values) * (values + 1),
+    1,
+    edit budget,
+    any_bar(),
+  )
+
+  expect tally.accepted == tally.all
+}
+
 test "it gives up only if the work doesn't fit" (drawn: Sizes, run: Few) {
   sizes = drawn.map(size => Int(size))
   (tally, steps) = metered(sizes, run, _ => true)

@@ -44,3 +44,13 @@ test "however high the scores, a sample counts as the values that it leaves out 
   expect milder_than(ranks[few..], ranks, alternative)
     == milder_than(ranks[..few], ranks, alternative.reversed())
 }
+
+type Huge = Int where 1 << 40 <= it <= 1 << 56
+
+test "a sample's totals are right in a pool of any size" (pool_size: Huge, size: u8) {
+  highest_ranks = List.filled_by(size, i => 2 * (pool_size - i))
+  total = total_of(highest_ranks, pool_size)
+  expect total.highest == 2 * i128(size) * pool_size
+  expect total.highest - total.observed == Int(size) * (Int(size) - 1)
+  expect 2 * i128(total.mean) - total.highest == 2 * Int(size)
+}
