@@ -17,8 +17,9 @@ const lookup_steps = 60
 const hand_steps = 12
 
 // A group of `size` values, partway through a deal. It has `room` for more, and its ranks so far
-// add up to `total`.
-pub data Hand { size: Int, room: Int, total: Int }
+// add up to `total`. It's charged as three words, though it takes four, since charging more would
+// turn some exact p-values into approximations.
+pub data Hand { size: Int, room: Int, total: i128 }
 
 Hand is Ordered
 
@@ -264,7 +265,7 @@ fn has_room(hands: [Hand], shares: [Int]) -> Bool {
 }
 
 fn Hand.taking(self, share: Int, rank: Int) -> Hand {
-  Hand { size: @size, room: @room - share, total: @total + share * rank }
+  Hand { size: @size, room: @room - share, total: @total + i128(share) * rank }
 }
 
 // Adds `count` times `ways` to a state's count.

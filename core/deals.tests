@@ -50,7 +50,7 @@ test "every deal hands out every rank in ties of any size" (low: Huge, high: Hug
   tally = count(
     ties,
     [a, b, values - a - b],
-    hands => hands.sum(hand => i128(hand.total)) == i128(values) * (values + 1),
+    hands => hands.sum(hand => hand.total) == i128(values) * (values + 1),
     1,
     edit budget,
     any_bar(),

@@ -148,7 +148,7 @@ pub fn Distribution.pairs_up_to(
   // A sum of fewer than 2^64 counts needs one more word than they do.
   var partners = List<u64>.filled(other.width + 1, 0)
   var pairs = List<u64>.filled(@width + partners.size + 1, 0)
-  budget.spend(i128(@size()) * (entry_steps + @width * partners.size))
+  budget.spend(i128(@size()) * (entry_steps + i128(@width) * partners.size))
   budget.spend(i128(other.size()) * (entry_steps + other.width))
 
   proof big.value_of_zeros(partners)
@@ -224,8 +224,8 @@ fn Distribution.scaled(
   }
 
   size = @size_up_to(highest)
-  each_steps = entry_steps + width + @width * factor.limbs.size
-  budget.spend(2 * allocation_steps + i128(size) * each_steps)
+  each_steps = entry_steps + width + i128(@width) * factor.limbs.size
+  budget.spend(2 * allocation_steps + size * each_steps)
   budget.hold(i128(size) * (1 + width))
 
   var counts = List<u64>.filled(size * width, 0)

@@ -1,6 +1,6 @@
 // The Kruskal-Wallis test, on groups that have been ranked together.
 
-import big { Nat }
+import big { Integer, Nat }
 import ./binomials { multinomial }
 import ./chi_squared
 import ./dealing { Group, bar_of, empty_groups, passes, passing_deals }
@@ -81,7 +81,8 @@ pub fn of_ranks(ranks: [Int], sizes: [Int], work_limit: Size) -> KruskalWallis {
     start += size
   }
 
-  hands = groups.map(group => Hand { size: group.size, room: 0, total: group.sum() })
+  hands =
+    groups.map(group => Hand { size: group.size, room: 0, total: group.sum(rank => i128(rank)) })
   prove groups_of(hands) == observed_groups(ranks, sizes)
   prove hands.map(hand => hand.size) == sizes
   statistic = statistic_of(hands, ranks)
@@ -104,7 +105,7 @@ fn statistic_of(hands: [Hand], ranks: [Int]) -> F64 {
   if spread == 0.0 { return 0.0 }
 
   between_groups = hands.sum(hand => {
-    excess = F64(hand.total - hand.size * (ranks.size + 1))
+    excess = F64(hand.total - i128(hand.size) * (ranks.size + 1))
     excess * excess / F64(hand.size)
   })
 
@@ -195,7 +196,7 @@ fn Scale.score(self, hands: [Hand]) -> Nat {
 
     prove @exact_score(hands[..done + 1])
       == @exact_score(hands[..done]) + hand.group().score(@multiple.value())
-    total = Nat.from_u64(u64(hand.total))
+    total = Integer.from_i128(hand.total).magnitude
     weight = @weight_of_size.get(hand.size) else panic("the scale was made for these sizes")
     sum = sum.add(weight.mul(total.mul(total)))
   }

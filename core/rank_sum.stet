@@ -175,8 +175,8 @@ fn approximate(ranks: [Int], first_size: Size, alternative: Alternative) -> F64 
 
 fn total_of(sample: [Int], pool_size: Size) -> Total {
   Total {
-    observed: sample.sum(),
-    mean: sample.size * (pool_size + 1),
-    highest: sample.size * 2 * pool_size,
+    observed: sample.sum(rank => i128(rank)),
+    mean: i128(sample.size) * (pool_size + 1),
+    highest: i128(sample.size) * 2 * pool_size,
   }
 }

@@ -52,5 +52,5 @@ test "a sample's totals are right in a pool of any size" (pool_size: Huge, size:
   total = total_of(highest_ranks, pool_size)
   expect total.highest == 2 * i128(size) * pool_size
   expect total.highest - total.observed == Int(size) * (Int(size) - 1)
-  expect 2 * i128(total.mean) - total.highest == 2 * Int(size)
+  expect 2 * total.mean - total.highest == 2 * Int(size)
 }

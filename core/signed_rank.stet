@@ -54,8 +54,8 @@ pub fn of_ranks(
   claim result.is_right_for(ranks, wins, alternative)
   claim result.p_value.is_exact() or Budget.foresee failed _
 
-  highest = ranks.size * (ranks.size + 1)
-  total = Total { observed: ranks[..wins].sum(), mean: highest / 2, highest }
+  highest = i128(ranks.size) * (ranks.size + 1)
+  total = Total { observed: ranks[..wins].sum(rank => i128(rank)), mean: highest / 2, highest }
   SignedRank {
     p_value: p_value.count_or_approximate(
       work_limit,

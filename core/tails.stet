@@ -16,7 +16,7 @@ pub table Alternative.reversed(self) -> Alternative {
 }
 
 // An observed total, and what luck alone would make of it. No total is above `highest`.
-pub data Total { observed: Int, mean: Int, highest: Int }
+pub data Total { observed: i128, mean: i128, highest: i128 }
   where 0 <= observed <= highest and 0 <= mean <= highest
 
 pub spec fn is_as_extreme(total: Int, observed: Int, mean: Int, alternative: Alternative) -> Bool {
