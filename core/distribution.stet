@@ -293,9 +293,12 @@ fn Distribution.merged(
     spec earlier_counts = counts
     spec earlier_i = i
     spec earlier_j = j
-    has_mine = j == others or (i < @size() and @totals[i] <= other.totals[j] + shift)
-    total = if has_mine { @totals[i] } else { other.totals[j] + shift }
-    totals.push(total)
+
+    // The next total is the other table's, unless mine is lower.
+    bound = if j < others { other.totals[j] + shift } else { @totals[i] }
+    has_mine = i < @size() and @totals[i] <= bound
+    has_theirs = j < others and not (has_mine and @totals[i] < bound)
+    totals.push(if has_mine { @totals[i] } else { bound })
 
     start = counts.size
     if has_mine {
@@ -313,7 +316,7 @@ fn Distribution.merged(
       counts.push(0)
     }
 
-    if j < others and other.totals[j] + shift == total {
+    if has_theirs {
       words.add(edit counts[start..], other.count(j))
       j += 1
     }
