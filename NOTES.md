@@ -9,9 +9,11 @@
 4. A test gives me an approximation only if counting would pass the work limit, and it always says
    so.
 5. Wins, ties and losses count each pair once, for the right side.
-6. Data that can't be ranked, such as a NaN or an empty sample, is refused and not given a p-value.
-   Any other data is accepted. With at most 200 values in all, I never get ranks that my comparison
-   contradicts, for any pair and either way round, whatever the work limit.
+6. An empty sample is refused and not given a p-value. So is a NaN, at any size, under `<=` and among
+   paired differences. Data that can be ranked is accepted. With at most 200 values in all, I never
+   get ranks that my comparison contradicts, for any pair and either way round, whatever the work
+   limit. A comparison that lets a NaN tie with everything, as "not greater than" does, is only sure
+   to be caught contradicting itself at up to 200 values.
 7. The work limit is the one that I pass, even above the default, and memory is charged to it as well
    as time. It needn't be a firm cap on memory: README.md's measured figure is enough.
 8. At the default limit, these get an exact p-value, whatever the alternative and whichever sample

@@ -31,7 +31,12 @@ demo/main.stet uses all three tests, and compares in pairs. Run it with `stet ru
 | `kruskal_wallis(samples, at_most)` | two or more independent samples | H, corrected for ties |
 
 - **Compare with `<=`, not `<`.** `at_most(a, b)` says whether a ranks no higher than b. That lets
-  the package tell a NaN from a tie.
+  the package tell a NaN from a tie, and refuse it at any size.
+- **Avoid "not greater than",** as in `not (a > b)`, which lets a NaN tie with everything. That's only
+  sure to be caught contradicting itself at up to 200 values. Above that, NaNs can join different
+  values into one tie: a NaN and 99 ones, against a NaN, 99 nines and a NaN, give "1 (exact)" and
+  10,100 ties, though every one is below every nine. And if all the other values tie, nothing is
+  contradicted, so a NaN joins them at any size.
 - **To make close values tie, round them.** A tolerance, as in `a <= b + 0.1`, isn't an order
   if close values form a chain.
 - **With at most 200 values in all, every pair is compared,** both ways round and whatever the work
@@ -47,8 +52,8 @@ demo/main.stet uses all three tests, and compares in pairs. Run it with `stet ru
   `:less` or `:greater` to the first two if only one direction matters.
 - **A zero difference isn't ranked.** Differences tie only when they're equal, and in floats
   0.3 - 0.2 isn't 0.2 - 0.1, so subtract integers or Decimals where you can.
-- **A call fails with a `Problem`** for an empty sample, fewer than two samples, a NaN, or a
-  comparison that's seen to contradict itself.
+- **A call fails with a `Problem`** for an empty sample, fewer than two samples, a NaN under `<=` or
+  among paired differences, or a comparison that's seen to contradict itself.
 
 ## Which groups differ
 Kruskal-Wallis only says that some group differs. Testing every pair gives luck more chances, so

@@ -58,7 +58,7 @@ fn ranks_by_sorting<T>(values: [T], at_most: fn(T, T) -> Bool) -> List<Int> fail
     every value in values { at_most(value, value) }
   }
 
-  // This finds every NaN, which a strict comparison couldn't tell from a tie.
+  // Under `<=` this finds every NaN. One that the comparison lets tie with itself gets past it.
   if values.any(value => not at_most(value, value)) { fail NotAnOrder {} }
 
   var entries = List<Entry<T>>()

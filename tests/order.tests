@@ -120,3 +120,33 @@ test "a pair that rank-sum refuses is refused if it's compared, though all the s
     work_limit: 0,
   ) fails :not_an_order
 }
+
+fn ones_and_nines(size: Size) -> List<List<F64>> {
+  nan = F64.nan()
+  [[nan] + List.filled(size, 1.0), [nan] + List.filled(size, 9.0) + [nan]]
+}
+
+test "under <=, a NaN is refused at any size" {
+  samples = ones_and_nines(each(98, 99, 10_000))
+  expect ranktests.rank_sum(samples[0], samples[1], (a, b) => a <= b) fails :not_an_order
+  expect ranktests.kruskal_wallis(samples, (a, b) => a <= b) fails :not_an_order
+  expect ranktests.pairwise(samples, (a, b) => a <= b) fails :not_an_order
+}
+
+test "so it is among paired differences" {
+  size = each(98, 200, 10_000)
+  expect ranktests.signed_rank(List.filled(size, 1.0) + [F64.nan()]) fails :not_a_number(size)
+}
+
+test "under 'not greater than', NaNs among 199 values are caught contradicting the rest" {
+  samples = ones_and_nines(98)
+  expect ranktests.rank_sum(samples[0], samples[1], (a, b) => not (a > b)) fails :not_an_order
+}
+
+// These aren't right answers. They're what README.md warns that this comparison can do.
+test "under 'not greater than', NaNs can get by among 201 values, or where all the rest tie" {
+  samples = ones_and_nines(99)
+  found = ranktests.rank_sum(samples[0], samples[1], (a, b) => not (a > b))
+  expect "{found.p_value}, {found.matchup}" == "1 (exact), 0 wins, 10,100 ties, 0 losses"
+  expect ranktests.rank_sum([1.0, F64.nan()], [1.0], (a, b) => not (a > b)) succeeds
+}

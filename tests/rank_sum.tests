@@ -158,7 +158,7 @@ test "falling values aren't one big tie just because each is close to the next" 
   ) fails :not_an_order
 }
 
-test "a NaN is refused even if the comparison lets it tie with everything" {
+test "among a few unequal values, a NaN is refused even if it ties with everything" {
   expect ranktests.rank_sum(
     [1.0, F64.nan(), 1.0],
     [2.0, 3.0],
