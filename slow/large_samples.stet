@@ -44,4 +44,7 @@ fn main() {
   samples = [events(4, 1_350_000), events(0, 1_350_000)]
   p = ranktests.kruskal_wallis(samples, at_most, largest_limit).p_value
   check_exact("Kruskal-Wallis", p, 1_350_000, "0.12499972")
+
+  pairs = ranktests.pairwise(samples, at_most, work_limit: largest_limit)
+  check_exact("in pairs", pairs[0].adjusted, 1_350_000, "0.12499972")
 }

@@ -1,0 +1,31 @@
+// Work limits from none to the largest that can be passed.
+
+import ranktests { PValue }
+import ./model { Grade }
+
+type Sample = List<Grade> where 1 <= it.size <= 4
+
+// Runs each of the three tests, and a comparison in pairs.
+fn p_values(samples: [List<Int>], limit: Size) -> List<PValue> {
+  var found = List<PValue>()
+  found.push(
+    ranktests.rank_sum(samples[0], samples[1], (a, b) => a <= b, work_limit: limit).p_value
+  )
+  found.push(ranktests.signed_rank(samples[2].map(grade => grade - 3), work_limit: limit).p_value)
+  found.push(ranktests.kruskal_wallis(samples, (a, b) => a <= b, limit).p_value)
+  found + ranktests.pairwise(samples, (a, b) => a <= b, work_limit: limit).map(pair => pair.p_value)
+}
+
+test "any limit gives the count or the approximation, and a high one gives the count" (
+  drawn: [Sample; 3],
+) {
+  samples = drawn.map(sample => sample.map(grade => Int(grade)))
+  (rough, counted) = (p_values(samples, 0), p_values(samples, ranktests.default_work_limit))
+  expect counted.all(p => p.is_exact())
+
+  for bits in 0..=56 by 4 {
+    for i, p in p_values(samples, 1 << bits) {
+      expect p == counted[i] or (bits < 28 and p == rough[i])
+    }
+  }
+}
