@@ -1,5 +1,11 @@
 # Notes
 
+## Open question
+- Should a matchup's `wins`, `ties` and `losses` become i128s? They're Ints, so they break rule 15 for
+  two samples with 2^63 pairs of values. That's about 3 billion values in each, which would take some
+  300 GB to rank. They're left as they are, since callers that use them as Ints would stop compiling.
+  The package's other sums hold until there are trillions of values.
+
 ## Rules that must always hold
 1. Only the order of my values matters. Relabeling them in a way that keeps their order leaves an
    unpaired test's result identical, and a comparison in pairs too.
@@ -34,6 +40,8 @@
     going up, and is never .000 or 1.000.
 14. A short form says `(approximate)` just when its p-value is approximate. A pair's goes by its
     adjusted p-value.
+15. Data that a test or a comparison in pairs accepts never makes it overflow, whatever the work
+    limit. Neither the samples' size nor the limit has a cap.
 
 ## Other rules
 - A two-sided test counts the totals that are at least as far from the mean as the observed one. It

@@ -115,9 +115,9 @@ for pair in ranktests.pairwise(grades, (a, b) => a <= b) { Console.print(pair.sh
 ## The work limit
 Each test takes a `work_limit`, in steps of about one operation on a 64-bit word. Memory is charged
 as steps too, but only for the largest table, and a count holds a few at once. The meter reads no
-clock, so the same data gets the same answer on any machine. The default of 500,000,000 took up to
-1.5 seconds and 330 MB on the worst data that we found, apart from sorting it. That's a measurement
-and not a cap, and both grow with the limit.
+clock, so the same data gets the same answer on any machine. The default of 500,000,000 took under
+2 seconds and 400 MB on the worst data that we found, apart from sorting it. That's a measurement
+and not a cap, and both grow with the limit. Any `Size` can be the limit, up to `1 << 56`.
 
 **`pairwise` gives each pair the whole limit,** so a call can take as long as all its pairs, though
 it holds only one count's memory at a time. If one pair passes the limit, every adjusted value is
@@ -159,14 +159,25 @@ half a rank, and Kruskal-Wallis uses chi-squared. All three allow for ties. A `w
 always approximates.
 
 **Don't rely on an approximation for rare events, for a tiny group or far out in the tail.** Large
-samples don't make it right, so raise the limit until the result is exact. These lie beyond the three
-shapes above, and four times the default is enough for them:
+samples don't make it right, so raise the limit until the result is exact, if you can afford to.
+These lie beyond the three shapes above, and four times the default is enough for them:
 
 | Rank-sum test of | By default | Exact |
 |-|-|-|
 | 4 events in 50,000 against none in 50,000 | 0.0455 | 0.125 |
 | 1 event in 20,000 against 1 in 2,000,000 | 2.55e-12 | 0.0197 |
 | 2 values above 20,000 different ones | 0.0143 | 1e-8 |
+
+**Some data is out of reach at any limit that a machine can afford.** The cost grows much faster than
+the samples, and a limit that's too high lets a count run for hours or use up your memory. So raise it
+a few times over at each try, and watch both. We measured these:
+
+| Data | Times the default limit | Took | Result |
+|-|-|-|-|
+| Rank-sum of 4 events against none, 50,000 a side | 4 | 0.4 seconds | exact |
+| The same with 200,000 a side | 40 | 6 seconds | exact |
+| The same with 1,500,000 a side | 2,000 | 6 minutes | exact |
+| Kruskal-Wallis on three untied groups of 30 | 40 | 42 seconds and 2.3 GB | still approximate |
 
 ## What's proved, and what's tested
 proved.stet states the main claims. They're about calls that return or fail, and don't rule out a
@@ -223,6 +234,8 @@ Only tested:
   it's right when they do, but not that any count fits the work limit.
 - that good data causes no panic, and that other types and comparisons work, which includes
   `signed_rank` and `pairwise` refusing a NaN, and the checks of a comparison above 200 values
+- that large samples don't overflow, whatever the limit. slow/large_samples.stet counts millions of
+  values, and is run by hand. A matchup's Ints would overflow at about 3 billion values a side.
 - the approximations, U, H, the positive rank total and the mean ranks, against the textbook's
   formulas
 - that approximate adjusted values are Holm's figures, and equal for equal p-values

@@ -27,7 +27,8 @@ pub type RankSum = two_samples.RankSum
 pub type SignedRank = paired.SignedRank
 
 // How many steps a test may spend on an exact count, unless its caller says otherwise. A step is
-// about one operation on a 64-bit word. The worst data that we found took 1.5 seconds and 330 MB.
+// about one operation on a 64-bit word. The worst data that we found took under 2 seconds and
+// 400 MB.
 pub const default_work_limit = 500_000_000
 
 // Why some data can't be tested. Positions count from 0.
