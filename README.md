@@ -32,11 +32,11 @@ demo/main.stet uses all three tests, and compares in pairs. Run it with `stet ru
 
 - **Compare with `<=`, not `<`.** `at_most(a, b)` says whether a ranks no higher than b. That lets
   the package tell a NaN from a tie, and refuse it at any size.
-- **Avoid "not greater than",** as in `not (a > b)`, which lets a NaN tie with everything. That's only
-  sure to be caught contradicting itself at up to 200 values. Above that, NaNs can join different
-  values into one tie: a NaN and 99 ones, against a NaN, 99 nines and a NaN, give "1 (exact)" and
-  10,100 ties, though every one is below every nine. And if all the other values tie, nothing is
-  contradicted, so a NaN joins them at any size.
+- **Avoid "not greater than",** as in `not (a > b)`, which lets a NaN tie with everything. That's
+  only sure to be caught contradicting itself at up to 200 values. Above that, NaNs can join
+  different values into one tie: a NaN and 99 ones, against a NaN, 99 nines and a NaN, give "1
+  (exact)" and 10,100 ties, though every one is below every nine. And if all the other values tie,
+  nothing is contradicted, so a NaN joins them at any size.
 - **To make close values tie, round them.** A tolerance, as in `a <= b + 0.1`, isn't an order
   if close values form a chain.
 - **With at most 200 values in all, every pair is compared,** both ways round and whatever the work
