@@ -1,6 +1,7 @@
 import big { Nat }
-import ranktests { PValue, Ratio, adjust }
-import ./model { approximates, exact, reduced }
+import ranktests { PValue, adjust }
+import ./model
+import ./p_values { approximates, exact, of_counts, reduced }
 
 test "exact p-values are adjusted exactly, each in its place" {
   found = adjust([exact(1, 25), exact(1, 100), exact(3, 100), exact(1, 200)])
@@ -67,7 +68,7 @@ test "so are approximate ones, and none is below its own or above 1" (
 }
 
 fn over_two_to_the(power: Size, extreme: Nat) -> PValue {
-  :exact(Ratio { extreme, all: Nat.from_u64(1).shl(power) })
+  of_counts(extreme, Nat.from_u64(1).shl(power))
 }
 
 test "p-values that no float could tell apart are put in order" {

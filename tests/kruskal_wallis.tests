@@ -1,14 +1,14 @@
 import ranktests { KruskalWallis }
-import ./model { Grade, approximates, counts }
+import ./model
+import ./p_values { approximates, counts }
+import ./samples { Grade, at_most, events, ints }
 
 type Sample = List<Grade> where 1 <= it.size <= 3
-type Pair = List<Grade> where 1 <= it.size <= 2
+type TinySample = List<Grade> where 1 <= it.size <= 2
 
 fn run(samples: [List<Int>], work_limit: Size = ranktests.default_work_limit) -> KruskalWallis {
-  ranktests.kruskal_wallis(samples, (a, b) => a <= b, work_limit)
+  ranktests.kruskal_wallis(samples, at_most, work_limit)
 }
-
-fn ints(sample: [Grade]) -> List<Int> { sample.map(grade => Int(grade)) }
 
 fn agrees_with_model(samples: List<List<Int>>) -> Bool {
   counts(run(samples).p_value) == model.kruskal_wallis(samples)
@@ -30,7 +30,12 @@ test "the counts are those of trying every deal" (a: Sample, b: Sample, c: Sampl
   expect agrees_with_model([ints(a), ints(b), ints(c)])
 }
 
-test "and so they are for four groups" (a: Pair, b: Pair, c: Pair, d: Pair) {
+test "and so they are for four groups" (
+  a: TinySample,
+  b: TinySample,
+  c: TinySample,
+  d: TinySample,
+) {
   expect agrees_with_model([ints(a), ints(b), ints(c), ints(d)])
 }
 
@@ -51,9 +56,7 @@ test "H and the mean ranks are the textbook's, under any limit" (
 
 // The counts come from summing over every table of passes and failures in Python's integers.
 test "large groups with two grades are counted exactly" {
-  samples = [(10, 30), (20, 20), (18, 12)].map(
-    ((passes, failures)) => List.filled(passes, 1) + List.filled(failures, 0)
-  )
+  samples = [events(10, 40), events(20, 40), events(18, 30)]
   expect counts(run(samples).p_value)
     == "711654962531136128942231739935518894909673665920/"
       + "89943013358470304415015286032057492974367925585560"
@@ -70,7 +73,7 @@ test "any two groups meet as they would alone" (a: Sample, b: Sample, c: Sample)
   found = run(samples, 0)
   for i, first in samples {
     for j, second in samples {
-      expect found.matchup(i, j) == ranktests.rank_sum(first, second, (x, y) => x <= y).matchup
+      expect found.matchup(i, j) == ranktests.rank_sum(first, second, at_most).matchup
     }
   }
 }

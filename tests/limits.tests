@@ -1,25 +1,23 @@
 // Work limits from none to the largest that can be passed.
 
 import ranktests { PValue }
-import ./model { Grade }
+import ./samples { Grade, at_most, ints }
 
 type Sample = List<Grade> where 1 <= it.size <= 4
 
 // Runs each of the three tests, and a comparison in pairs.
 fn p_values(samples: [List<Int>], limit: Size) -> List<PValue> {
   var found = List<PValue>()
-  found.push(
-    ranktests.rank_sum(samples[0], samples[1], (a, b) => a <= b, work_limit: limit).p_value
-  )
+  found.push(ranktests.rank_sum(samples[0], samples[1], at_most, work_limit: limit).p_value)
   found.push(ranktests.signed_rank(samples[2].map(grade => grade - 3), work_limit: limit).p_value)
-  found.push(ranktests.kruskal_wallis(samples, (a, b) => a <= b, limit).p_value)
-  found + ranktests.pairwise(samples, (a, b) => a <= b, work_limit: limit).map(pair => pair.p_value)
+  found.push(ranktests.kruskal_wallis(samples, at_most, limit).p_value)
+  found + ranktests.pairwise(samples, at_most, work_limit: limit).map(pair => pair.p_value)
 }
 
 test "any limit gives the count or the approximation, and a high one gives the count" (
   drawn: [Sample; 3],
 ) {
-  samples = drawn.map(sample => sample.map(grade => Int(grade)))
+  samples = drawn.map(sample => ints(sample))
   (rough, counted) = (p_values(samples, 0), p_values(samples, ranktests.default_work_limit))
   expect counted.all(p => p.is_exact())
 

@@ -1,37 +1,7 @@
 // The tests as a textbook defines them, by trying every arrangement. Nothing here calls the
 // package's code, and ranks are plain floats, which hold halves exactly.
 
-import big { Nat }
-import ranktests { Alternative, PValue, Ratio }
-
-// With five grades, most samples have ties.
-pub type Grade = Int where 1 <= it <= 5
-
-// Returns an exact p-value's two counts, as in "2/70".
-pub fn counts(p: PValue) -> Text {
-  match p {
-    :exact(ratio) => "{ratio.extreme}/{ratio.all}"
-    :approximate(_) => "approximate"
-  }
-}
-
-pub fn exact(extreme: Int, all: Int) -> PValue {
-  :exact(Ratio { extreme: Nat.from_u64(u64(extreme)), all: Nat.from_u64(u64(all)) })
-}
-
-// Returns an exact p-value in its lowest terms, as in "1/35".
-pub fn reduced(p: PValue) -> Text {
-  :exact(ratio) = p else return "approximate"
-  common = ratio.extreme.gcd(ratio.all)
-  [ratio.extreme, ratio.all]
-    .map(n => "{n.div_rem(common)?.quotient else panic("it isn't 0")}")
-    .join("/")
-}
-
-// Says whether p is approximate, and right to ten digits.
-pub fn approximates(p: PValue, expected: F64) -> Bool {
-  p is :approximate(chance) and (chance - expected).abs() <= 1e-10 * expected
-}
+import ranktests { Alternative }
 
 fn rank(value: Int, pool: [Int]) -> F64 {
   F64(pool.count(other => other < value)) + F64(pool.count(other => other == value) + 1) / 2.0

@@ -1,7 +1,7 @@
 // Comparisons that aren't an order.
 
 import ranktests
-import ./model { counts }
+import ./p_values { counts }
 
 test "NaNs that tie with everything can't make 1 tie with 9, under any limit" {
   nan = F64.nan()

@@ -1,8 +1,7 @@
 import big { Nat }
 import ranktests { Alternative, Pair, pairwise }
-import ./model { Grade, approximates, counts, exact, reduced }
-
-fn at_most(x: Int, y: Int) -> Bool { x <= y }
+import ./p_values { approximates, counts, exact, of_counts, reduced }
+import ./samples { Grade, Runner, at_most, in_words, ints }
 
 const a: List<Int> = [1, 2, 2, 3, 1]
 const b: List<Int> = [3, 4, 3, 5, 2, 4]
@@ -100,9 +99,7 @@ fn choose(n: Int, k: Int) -> Nat {
   ways
 }
 
-fn over(extreme: u64, all: Nat) -> Text {
-  reduced(:exact(ranktests.Ratio { extreme: Nat.from_u64(extreme), all }))
-}
+fn over(extreme: u64, all: Nat) -> Text { reduced(of_counts(Nat.from_u64(extreme), all)) }
 
 test "p-values too small for a float are adjusted exactly" {
   found = pairwise([List.filled(600, 0), List.filled(600, 1), List.filled(601, 2)], at_most)
@@ -130,17 +127,13 @@ test "what can't be compared is refused, for the first reason that applies" {
 type Sample = List<Grade> where 1 <= it.size <= 5
 type Samples = List<Sample> where 2 <= it.size <= 5
 
-fn ints(samples: Samples) -> List<List<Int>> {
-  samples.map(sample => sample.map(grade => Int(grade)))
-}
-
 test "each pair's result is rank-sum's, and they're adjusted together" (
   drawn: Samples,
   choice: u8?,
   alternative: Alternative,
   limit: u16,
 ) {
-  samples = ints(drawn)
+  samples = drawn.map(sample => ints(sample))
   control = choice.map(n => Int(n) % samples.size)
   found = pairwise(samples, at_most, control, alternative, limit)
   others = samples.size - 1
@@ -168,13 +161,10 @@ test "each pair gets the whole work limit" {
 }
 
 test "relabeling in the same order changes nothing" (samples: Samples, limit: u16) {
-  names = ["", "awful", "bad", "fair", "good", "great"]
-  relabeled = samples.map(sample => sample.map(grade => names[grade]))
+  relabeled = samples.map(sample => in_words(sample))
   expect pairwise(relabeled, (x, y) => x <= y, work_limit: limit)
-    == pairwise(ints(samples), at_most, work_limit: limit)
+    == pairwise(samples.map(sample => ints(sample)), at_most, work_limit: limit)
 }
-
-unique type Runner { seconds: Int }
 
 test "values needn't be copied or have an order of their own" {
   teams: List<List<Runner>> = [[Runner { seconds: 50 }], [Runner { seconds: 52 }]]

@@ -1,6 +1,8 @@
 import big { Nat }
 import ranktests { Alternative, RankSum }
-import ./model { Grade, approximates, counts }
+import ./model
+import ./p_values { approximates, counts }
+import ./samples { Grade, Runner, at_most, events, in_words, ints }
 
 type Sample = List<Grade> where 1 <= it.size <= 6
 
@@ -10,10 +12,8 @@ fn run(
   alternative: Alternative = :two_sided,
   work_limit: Size = ranktests.default_work_limit,
 ) -> RankSum {
-  ranktests.rank_sum(first, second, (a, b) => a <= b, alternative, work_limit)
+  ranktests.rank_sum(first, second, at_most, alternative, work_limit)
 }
-
-fn ints(sample: Sample) -> List<Int> { sample.map(grade => Int(grade)) }
 
 // Hollander and Wolfe's permeability data, for which the published answer is U = 35, p = 0.1272.
 const at_term = [80, 83, 189, 104, 145, 138, 191, 164, 73, 146]
@@ -55,14 +55,8 @@ test "a lopsided distribution's smaller tail isn't doubled" {
 }
 
 test "relabeling in the same order changes nothing" (first: Sample, second: Sample, limit: u16) {
-  names = ["", "awful", "bad", "fair", "good", "great"]
-  relabeled = ranktests.rank_sum(
-    first.map(grade => names[grade]),
-    second.map(grade => names[grade]),
-    (a, b) => a <= b,
-    work_limit: limit,
-  )
-
+  relabeled =
+    ranktests.rank_sum(in_words(first), in_words(second), (a, b) => a <= b, work_limit: limit)
   expect relabeled == run(ints(first), ints(second), work_limit: limit)
 }
 
@@ -94,13 +88,9 @@ test "one value costs a step or more for each different rank" {
   expect run([0], List.filled_by(5000, i => i % 5), work_limit: 4999).p_value.is_exact()
 }
 
-fn passes_and_fails(passes: Size, failures: Size) -> List<Int> {
-  List.filled(passes, 1) + List.filled(failures, 0)
-}
-
 // The expected digits come from summing the hypergeometric terms in Python's integers.
 test "with two grades, it's Fisher's exact test" {
-  found = run(passes_and_fails(170, 130), passes_and_fails(130, 170), :greater)
+  found = run(events(170, 300), events(130, 300), :greater)
   :exact(ratio) = found.p_value else panic("it should be exact")
   digits = ratio.extreme.mul(Nat.from_u64(10).pow(30)).div_rem(ratio.all)?.quotient
   expect digits == Nat.parse_decimal("715314678768204655925204921")
@@ -133,8 +123,6 @@ test "if every value ties, p is 1" {
   expect counts(run([3, 3], [3, 3, 3], alternative).p_value) == "10/10"
   expect run([3, 3], [3, 3, 3], alternative, 0).p_value == :approximate(1.0)
 }
-
-unique type Runner { seconds: Int }
 
 test "values needn't be copied or have an order of their own" {
   fast: List<Runner> = [Runner { seconds: 50 }, Runner { seconds: 52 }]

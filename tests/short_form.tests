@@ -1,10 +1,11 @@
 import big { Nat }
-import ranktests { PValue, Ratio, adjust, kruskal_wallis, pairwise, rank_sum, signed_rank }
+import ranktests { PValue, adjust, kruskal_wallis, pairwise, rank_sum, signed_rank }
 import sim
 import tasks
-import ./model { exact }
+import ./model
+import ./p_values { exact, of_counts }
+import ./samples { at_most, events }
 
-fn at_most(a: Int, b: Int) -> Bool { a <= b }
 fn span(low: Int, high: Int) -> List<Int> { List.filled_by(high - low + 1, i => low + i) }
 
 fn of_rank_sum(first: [Int], second: [Int]) -> Text {
@@ -12,7 +13,7 @@ fn of_rank_sum(first: [Int], second: [Int]) -> Text {
 }
 
 fn of_ratio(extreme: Int, all: Int) -> Text { exact(extreme, all).short_form() }
-fn of_counts(extreme: Nat, all: Nat) -> Text { PValue.exact(Ratio { extreme, all }).short_form() }
+fn of_big_ratio(extreme: Nat, all: Nat) -> Text { of_counts(extreme, all).short_form() }
 
 // Returns what comes before the label, which every float's short form must have.
 fn of_float(chance: F64) -> Text {
@@ -55,13 +56,13 @@ test "every figure, every halfway point and a value between each two agree with 
 test "so does any ratio, even with numbers too large for a float" (extreme: u32, others: u32) {
   (top, bottom) = (Int(extreme) + 1, Int(extreme) + 1 + Int(others))
   scale = Nat.from_u64(3).pow(each(0, 1000))
-  expect of_counts(scale.mul(Nat.from_u64(u64(top))), scale.mul(Nat.from_u64(u64(bottom))))
+  expect of_big_ratio(scale.mul(Nat.from_u64(u64(top))), scale.mul(Nat.from_u64(u64(bottom))))
     == model.short_form(top, bottom)
 }
 
 test "a ratio that no float could tell from a threshold or a half goes by its own side" {
   (one, ten) = (Nat.from_u64(1), Nat.from_u64(10))
-  expect of_counts(ten.pow(20).checked_sub(one) else panic("it isn't 0"), ten.pow(21).shl(1))
+  expect of_big_ratio(ten.pow(20).checked_sub(one) else panic("it isn't 0"), ten.pow(21).shl(1))
     == "p = .050*"
 
   (halves, below, above) = each(
@@ -74,8 +75,8 @@ test "a ratio that no float could tell from a threshold or a half goes by its ow
 
   scale = ten.pow(each(20, 400))
   (at, all) = (scale.mul(Nat.from_u64(u64(halves))), scale.mul(Nat.from_u64(2000)))
-  expect of_counts(at.checked_sub(one) else panic("it isn't 0"), all) == below
-  expect of_counts(at.add(one), all) == above
+  expect of_big_ratio(at.checked_sub(one) else panic("it isn't 0"), all) == below
+  expect of_big_ratio(at.add(one), all) == above
 }
 
 test "a float at a threshold isn't past it, and the next one is" {
@@ -96,7 +97,7 @@ test "a float reads as the ratio that it equals, at and beside every figure and 
     for chance in [nearest.nextafter(0.0), nearest, nearest.nextafter(1.0)] {
       // A float of at least 2^-11 is a whole number over 2^63.
       top = chance.ldexp(63).to_int() else panic("it's below 1")
-      expect of_float(chance) == of_counts(Nat.from_u64(u64(top)), Nat.from_u64(1).shl(63))
+      expect of_float(chance) == of_big_ratio(Nat.from_u64(u64(top)), Nat.from_u64(1).shl(63))
       if 0.001 <= chance <= 0.999 {
         expect of_float(chance).trim_chars("*") == "p = {chance.to_fixed(3).trim_prefix("0")}"
       }
@@ -130,7 +131,7 @@ test "an approximate result has its label in both forms" {
 }
 
 test "an approximation of rare events can't pass for a count" {
-  (treated, control) = (List.filled(4, 1) + List.filled(49_996, 0), List.filled(50_000, 0))
+  (treated, control) = (events(4, 50_000), events(0, 50_000))
   expect of_rank_sum(treated, control) == "p = .045* (approximate)"
 
   counted = rank_sum(treated, control, at_most, work_limit: 4 * ranktests.default_work_limit)
@@ -142,8 +143,7 @@ test "each test's approximation is labeled after its stars, whatever its sign" {
   expect ratings.short_form() == "p = .041* (approximate)"
   expect "{ratings}" == "0.0413 (approximate)"
 
-  expect of_rank_sum([1] + List.filled(19_999, 0), [1] + List.filled(1_999_999, 0))
-    == "p < .001*** (approximate)"
+  expect of_rank_sum(events(1, 20_000), events(1, 2_000_000)) == "p < .001*** (approximate)"
   expect rank_sum([3, 3], [3, 3], at_most, work_limit: 0).p_value.short_form()
     == "p > .999 (approximate)"
   expect signed_rank(span(1, 10), work_limit: 0).p_value.short_form() == "p = .006** (approximate)"

@@ -1,5 +1,6 @@
 import ranktests { Alternative, signed_rank }
-import ./model { approximates, counts }
+import ./model
+import ./p_values { approximates, counts }
 
 type Change = Int where -6 <= it <= 6
 type Changes = List<Change> where 1 <= it.size <= 11
