@@ -2,17 +2,10 @@
 // takes minutes, so run this by hand: `stet build slow/large_samples.stet -o tmp/slow && tmp/slow`.
 import big { Nat }
 import ranktests { PValue, default_work_limit }
+import /tests/samples { at_most, events }
+import /tests/script_checks { Surprise, check_exact }
 
 const largest_limit = 1 << 56
-
-data Surprise { what: Text }
-
-// An event is a 1 among 0s.
-fn events(count: Size, size: Size) -> List<Int> {
-  List.filled_by(size, i => if i < count { 1 } else { 0 })
-}
-
-fn at_most(a: Int, b: Int) -> Bool { a <= b }
 
 // The ways to give each of four events its own place among n.
 fn placings(n: Size) -> Nat {
@@ -21,12 +14,12 @@ fn placings(n: Size) -> Nat {
   ways
 }
 
-// The p-value is the chance that all four events fall in one sample, or all in the other.
-fn check_exact(what: Str, p: PValue, size: Size, digits: Str) {
-  Console.print("{what}: {p}")
+// The p-value is the chance that all four events fall in one sample, or all in the other. That's
+// `rounded` to eight places.
+fn check_four_events(what: Str, p: PValue, size: Size, rounded: F64) {
+  check_exact(what, p, rounded, 5e-9)
   :exact(ratio) = p else fail Surprise { what }
-  if ratio.extreme.mul(placings(2 * size)) != ratio.all.mul(placings(size).shl(1))
-      or p.value().to_fixed(8) != digits {
+  if ratio.extreme.mul(placings(2 * size)) != ratio.all.mul(placings(size).shl(1)) {
     fail Surprise { what }
   }
 }
@@ -38,13 +31,13 @@ fn main() {
 
   for limit in [2000 * default_work_limit, largest_limit] {
     p = ranktests.rank_sum(treated, control, at_most, work_limit: limit).p_value
-    check_exact("rank-sum at {limit}", p, 1_500_000, "0.12499975")
+    check_four_events("rank-sum at {limit}", p, 1_500_000, 0.12499975)
   }
 
   samples = [events(4, 1_350_000), events(0, 1_350_000)]
   p = ranktests.kruskal_wallis(samples, at_most, largest_limit).p_value
-  check_exact("Kruskal-Wallis", p, 1_350_000, "0.12499972")
+  check_four_events("Kruskal-Wallis", p, 1_350_000, 0.12499972)
 
   pairs = ranktests.pairwise(samples, at_most, work_limit: largest_limit)
-  check_exact("in pairs", pairs[0].adjusted, 1_350_000, "0.12499972")
+  check_four_events("in pairs", pairs[0].adjusted, 1_350_000, 0.12499972)
 }

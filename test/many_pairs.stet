@@ -3,14 +3,14 @@
 // the machine.
 import random
 import ranktests { PValue }
-
-data Surprise { what: Text }
+import /tests/samples { at_most }
+import /tests/script_checks { Surprise }
 
 // Each sample tends to be higher than the one before, so that not every result is 1.
 fn p_values_of_pairs(edit rng: random.Rng, levels: Int) -> List<PValue> {
   samples = List.filled_by(100, i => List.filled_by(10, _ => rng.below(levels) + i * levels / 80))
   start = Clock.monotonic()
-  found = ranktests.pairwise(samples, (a, b) => a <= b)
+  found = ranktests.pairwise(samples, at_most)
   Console.print("100 samples on {levels} levels: {Clock.monotonic() - start}")
   if found.size != 4950 or not found.all(pair => pair.adjusted.is_exact()) {
     fail Surprise { what: "100 samples on {levels} levels" }

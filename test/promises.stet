@@ -1,20 +1,12 @@
 // Checks the three shapes that README.md promises are exact, at their largest, and its examples of
 // poor approximations. The expected p-values were worked out by a plain program in Python.
 import ranktests { Alternative, PValue, default_work_limit }
+import /tests/samples { among_zeros, at_most, events }
+import /tests/script_checks { Surprise, check_exact }
 
-data Surprise { what: Text }
-
-fn among_zeros(values: List<Int>, size: Size) -> List<Int> {
-  values + List.filled(size - values.size, 0)
-}
-
-fn events(count: Size, size: Size) -> List<Int> { among_zeros(List.filled(count, 1), size) }
-
-fn at_most(a: Int, b: Int) -> Bool { a <= b }
-
-fn check_exact(what: Str, p: PValue, expected: F64) {
-  Console.print("{what}: {p}")
-  if not p.is_exact() or (p.value() - expected).abs() > 1e-14 * expected { fail Surprise { what } }
+// Some of the p-values are tiny, so the tolerance is in proportion to each.
+fn check_promise(what: Str, p: PValue, expected: F64) {
+  check_exact(what, p, expected, 1e-14 * expected)
 }
 
 // Tries each alternative, with either sample first.
@@ -25,8 +17,8 @@ fn check_rank_sum(a: [Int], b: [Int], less: F64, greater: F64, two_sided: F64) {
     (Alternative.two_sided, two_sided, two_sided),
   ] {
     what = "{a.size} against {b.size}, {alternative}"
-    check_exact(what, ranktests.rank_sum(a, b, at_most, alternative).p_value, expected)
-    check_exact(what, ranktests.rank_sum(b, a, at_most, alternative).p_value, if_swapped)
+    check_promise(what, ranktests.rank_sum(a, b, at_most, alternative).p_value, expected)
+    check_promise(what, ranktests.rank_sum(b, a, at_most, alternative).p_value, if_swapped)
   }
 }
 
@@ -56,10 +48,10 @@ fn check_three_groups() {
   ] {
     samples = List.filled_by(3, i => events(counts[i], sizes[i]))
     what = "{counts} events in {sizes}"
-    check_exact(what, ranktests.kruskal_wallis(samples, at_most).p_value, expected)
+    check_promise(what, ranktests.kruskal_wallis(samples, at_most).p_value, expected)
 
     // Here the rare value is the lower one.
-    check_exact(what, ranktests.kruskal_wallis(samples, (a, b) => a >= b).p_value, expected)
+    check_promise(what, ranktests.kruskal_wallis(samples, (a, b) => a >= b).p_value, expected)
   }
 }
 

@@ -2,28 +2,16 @@
 // a million get a labeled approximation. The expected p-values were worked out from the same data
 // by plain programs in C and Python.
 import random
-import ranktests { PValue }
+import ranktests
+import /tests/samples { at_most }
+import /tests/script_checks { check_approximate, check_exact }
 
 const untied = 1 << 40
-
-data Surprise { what: Text }
 
 // Draws values that are spread evenly over this many levels.
 fn draw(edit rng: random.Rng, size: Size, levels: Int) -> List<Int> {
   List.filled_by(size, _ => rng.below(levels))
 }
-
-fn check_exact(what: Str, p: PValue, expected: F64) {
-  Console.print("{what}: {p}")
-  if not p.is_exact() or not p.value().is_near(expected, 1e-11) { fail Surprise { what } }
-}
-
-fn check_approximate(what: Str, p: PValue) {
-  Console.print("{what}: {p}")
-  if p.is_exact() or not (0.0 < p.value() <= 1.0) { fail Surprise { what } }
-}
-
-fn at_most(a: Int, b: Int) -> Bool { a <= b }
 
 fn main() {
   var rng = random.new(1)
@@ -34,13 +22,13 @@ fn main() {
   ] {
     samples = List.filled_by(2, _ => draw(edit rng, size, levels))
     p = ranktests.rank_sum(samples[0], samples[1], at_most).p_value
-    check_exact("rank-sum, 2 x {size} on {levels} levels", p, expected)
+    check_exact("rank-sum, 2 x {size} on {levels} levels", p, expected, 1e-11)
   }
 
   for (size, levels, expected) in [(650, untied, 0.196776567919), (2000, 9, 0.952326328116)] {
     differences = draw(edit rng, size, levels).map(value => value - levels / 2)
     p = ranktests.signed_rank(differences).p_value
-    check_exact("signed-rank, {size} on {levels} levels", p, expected)
+    check_exact("signed-rank, {size} on {levels} levels", p, expected, 1e-11)
   }
 
   for (groups, size, levels, expected) in [
@@ -51,7 +39,7 @@ fn main() {
   ] {
     samples = List.filled_by(groups, _ => draw(edit rng, size, levels))
     p = ranktests.kruskal_wallis(samples, at_most).p_value
-    check_exact("Kruskal-Wallis, {groups} x {size} on {levels} levels", p, expected)
+    check_exact("Kruskal-Wallis, {groups} x {size} on {levels} levels", p, expected, 1e-11)
   }
 
   for levels in [untied, 5] {

@@ -2,10 +2,10 @@
 // and that raising the work limit makes the shapes just beyond it exact.
 import random
 import ranktests { PValue, default_work_limit }
+import /tests/samples { at_most }
+import /tests/script_checks { Surprise, check_exact }
 
 const untied = 1 << 40
-
-data Surprise { what: Text }
 
 // One size is a signed-rank test, in which the odd values are losses. Two are a rank-sum test, and
 // more are a Kruskal-Wallis test.
@@ -17,9 +17,9 @@ fn p_value(values: [Int], sizes: [Int], work_limit: Size) -> PValue {
 
   samples = List.filled_by(sizes.size, i => copy values[sizes[..i].sum()..sizes[..i + 1].sum()])
   if sizes.size == 2 {
-    ranktests.rank_sum(samples[0], samples[1], (a, b) => a <= b, :two_sided, work_limit).p_value
+    ranktests.rank_sum(samples[0], samples[1], at_most, :two_sided, work_limit).p_value
   } else {
-    ranktests.kruskal_wallis(samples, (a, b) => a <= b, work_limit).p_value
+    ranktests.kruskal_wallis(samples, at_most, work_limit).p_value
   }
 }
 
@@ -38,9 +38,7 @@ fn check_raised_limit(sizes: [Int], has_tie: Bool, expected: F64) {
   }
 
   p = p_value(values, sizes, 4 * default_work_limit)
-  if not p.is_exact() or not p.value().is_near(expected, 1e-15) {
-    fail Surprise { what: "{sizes} gave {p} under a higher limit" }
-  }
+  check_exact("{sizes} under a higher limit", p, expected, 1e-15)
 }
 
 fn main() {

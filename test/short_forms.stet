@@ -2,8 +2,7 @@
 // p-values. The times are printed and not checked, since they depend on the machine.
 import big { Nat }
 import ranktests { PValue, Ratio }
-
-data Surprise { what: Text }
+import /tests/script_checks { Surprise }
 
 fn check(extreme: Nat, all: Nat, expected: Str) {
   p = PValue.exact(Ratio { extreme, all })
