@@ -92,9 +92,8 @@ test "if every value ties, p is 1 and H is 0" {
   expect run([[3], [3, 3], [3]], 0).p_value == :approximate(1.0)
 }
 
-test "what can't be ranked is refused" {
+test "too few samples or an empty one is refused" {
   expect run([]) fails :too_few_samples
   expect run([[1, 2]]) fails :too_few_samples
   expect run([[1], [2], []]) fails :empty_sample(2)
-  expect ranktests.kruskal_wallis([[1.0], [F64.nan()]], (a, b) => a <= b) fails :not_an_order
 }

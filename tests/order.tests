@@ -3,6 +3,26 @@
 import ranktests
 import ./p_values { counts }
 
+test "a strict comparison is refused" {
+  expect ranktests.rank_sum([1], [2], (a, b) => a < b) fails :not_an_order
+}
+
+test "falling values aren't one big tie just because each is close to the next" {
+  expect ranktests.rank_sum(
+    [10, 9, 8, 7, 6],
+    [5, 4, 3, 2, 1],
+    (a, b) => a <= b + 1,
+  ) fails :not_an_order
+}
+
+test "among a few unequal values, a NaN is refused even if it ties with everything" {
+  expect ranktests.rank_sum(
+    [1.0, F64.nan(), 1.0],
+    [2.0, 3.0],
+    (a, b) => not (a > b),
+  ) fails :not_an_order
+}
+
 test "NaNs that tie with everything can't make 1 tie with 9, under any limit" {
   nan = F64.nan()
   limit = each(0, ranktests.default_work_limit)
@@ -127,6 +147,9 @@ fn ones_and_nines(size: Size) -> List<List<F64>> {
 }
 
 test "under <=, a NaN is refused at any size" {
+  expect ranktests.rank_sum([1.0], [F64.nan()], (a, b) => a <= b) fails :not_an_order
+  expect ranktests.kruskal_wallis([[1.0], [F64.nan()]], (a, b) => a <= b) fails :not_an_order
+
   samples = ones_and_nines(each(98, 99, 10_000))
   expect ranktests.rank_sum(samples[0], samples[1], (a, b) => a <= b) fails :not_an_order
   expect ranktests.kruskal_wallis(samples, (a, b) => a <= b) fails :not_an_order

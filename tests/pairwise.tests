@@ -1,18 +1,18 @@
 import big { Nat }
 import ranktests { Alternative, Pair, pairwise }
 import ./p_values { approximates, counts, exact, of_counts, reduced }
-import ./samples { Grade, Runner, at_most, in_words, ints }
+import ./samples { Grade, Runner, at_most, grades, in_words, ints }
 
-const a: List<Int> = [1, 2, 2, 3, 1]
-const b: List<Int> = [3, 4, 3, 5, 2, 4]
-const c: List<Int> = [5, 5, 4, 5, 3]
+const a = grades[0]
+const b = grades[1]
+const c = grades[2]
 
 fn own(found: [Pair]) -> List<Text> { found.map(pair => counts(pair.p_value)) }
 fn adjusted(found: [Pair]) -> List<Text> { found.map(pair => reduced(pair.adjusted)) }
 fn positions(found: [Pair]) -> List<(Int, Int)> { found.map(pair => (pair.first, pair.second)) }
 
 test "three samples give three pairs, which print as a line each" {
-  found = pairwise([a, b, c], at_most)
+  found = pairwise(grades, at_most)
   expect own(found) == ["13/462", "4/252", "113/462"]
   expect found.map(pair => pair.statistic) == [3.0, 0.5, 7.5]
   expect adjusted(found) == ["13/231", "1/21", "113/462"]
@@ -23,38 +23,25 @@ test "three samples give three pairs, which print as a line each" {
   ]
 }
 
-test "a pair's short form has its positions and its adjusted p-value" {
-  expect pairwise([a, b, c], at_most).map(pair => pair.short_form()) == [
-    "0 against 1: adjusted p = .056",
-    "0 against 2: adjusted p = .048*",
-    "1 against 2: adjusted p = .245",
-  ]
-
-  expect pairwise([a, b, c], at_most, control: 1)[1].short_form()
-    == "2 against 1: adjusted p = .245"
-  expect pairwise([a, b, c], at_most, work_limit: 0)[1].short_form()
-    == "0 against 2: adjusted p = .042* (approximate)"
-}
-
 test "the pairs are in order of the first sample, and then the second" {
   expect positions(pairwise([a, b, c, a], at_most))
     == [(0, 1), (0, 2), (0, 3), (1, 2), (1, 3), (2, 3)]
 }
 
 test "with a control, each other sample is compared against it" {
-  higher = pairwise([a, b, c], at_most, 0, :greater)
+  higher = pairwise(grades, at_most, 0, :greater)
   expect positions(higher) == [(1, 0), (2, 0)]
   expect own(higher) == ["10/462", "2/252"]
   expect adjusted(higher) == ["5/231", "1/63"]
 
-  either = pairwise([a, b, c], at_most, control: 1)
+  either = pairwise(grades, at_most, control: 1)
   expect positions(either) == [(0, 1), (2, 1)]
   expect "{either[1].matchup}" == "19 wins, 7 ties, 4 losses"
   expect adjusted(either) == ["13/231", "113/462"]
 }
 
 test "with no work allowed, all six p-values are approximate" {
-  found = pairwise([a, b, c], at_most, work_limit: 0)
+  found = pairwise(grades, at_most, work_limit: 0)
   expect own(found) == ["approximate", "approximate", "approximate"]
   expect adjusted(found) == own(found)
   expect found.map(pair => pair.adjusted.value().to_fixed(7))[..2] == ["0.0632668", "0.0422760"]
@@ -116,8 +103,8 @@ test "what can't be compared is refused, for the first reason that applies" {
   expect pairwise([a, b, []], at_most) fails :empty_sample(2)
   expect pairwise([a], at_most, 7) fails :too_few_samples
   expect pairwise([a, b, []], at_most, 7) fails :empty_sample(2)
-  expect pairwise([a, b, c], at_most, 3) fails :no_such_control(3)
-  expect pairwise([a, b, c], at_most, -1) fails :no_such_control(-1)
+  expect pairwise(grades, at_most, 3) fails :no_such_control(3)
+  expect pairwise(grades, at_most, -1) fails :no_such_control(-1)
   expect pairwise([a, b], (x, y) => x < y, 2) fails :no_such_control(2)
   expect pairwise([a, [], []], (x, y) => x < y) fails :empty_sample(1)
   expect pairwise([a, b], (x, y) => x < y) fails :not_an_order

@@ -3,6 +3,9 @@
 // With five grades, most samples have ties.
 pub type Grade = Int where 1 <= it <= 5
 
+// Three samples of grades, each higher than the one before.
+pub const grades: List<List<Int>> = [[1, 2, 2, 3, 1], [3, 4, 3, 5, 2, 4], [5, 5, 4, 5, 3]]
+
 // It can't be copied, and has no order of its own.
 pub unique data Runner { seconds: Int }
 

@@ -4,7 +4,7 @@ import sim
 import tasks
 import ./model
 import ./p_values { exact, of_counts }
-import ./samples { at_most, events }
+import ./samples { at_most, events, grades }
 
 fn span(low: Int, high: Int) -> List<Int> { List.filled_by(high - low + 1, i => low + i) }
 
@@ -149,6 +149,18 @@ test "each test's approximation is labeled after its stars, whatever its sign" {
   expect signed_rank(span(1, 10), work_limit: 0).p_value.short_form() == "p = .006** (approximate)"
   expect kruskal_wallis([[1], [2], span(3, 5002)], at_most).p_value.short_form()
     == "p = .050* (approximate)"
+}
+
+test "a pair's short form has its positions and its adjusted p-value" {
+  expect pairwise(grades, at_most).map(pair => pair.short_form()) == [
+    "0 against 1: adjusted p = .056",
+    "0 against 2: adjusted p = .048*",
+    "1 against 2: adjusted p = .245",
+  ]
+
+  expect pairwise(grades, at_most, control: 1)[1].short_form() == "2 against 1: adjusted p = .245"
+  expect pairwise(grades, at_most, work_limit: 0)[1].short_form()
+    == "0 against 2: adjusted p = .042* (approximate)"
 }
 
 test "a pair is labeled by its adjusted p-value, even where its own is exact" {
