@@ -1,3 +1,6 @@
+import sim
+import tasks
+
 fn ratio(extreme: u64, all: u64) -> Ratio {
   Ratio { extreme: Nat.from_u64(extreme), all: Nat.from_u64(all) }
 }
@@ -29,4 +32,9 @@ test "counts too large for a float still give their ratio" {
   huge = Nat.from_u64(1).shl(5000)
   expect PValue.exact(Ratio { extreme: huge, all: huge.shl(2) }).value() == 0.25
   expect "{PValue.exact(Ratio { extreme: Nat.from_u64(1), all: huge })}" == "<1e-300 (exact)"
+}
+
+test "printing a hand-made NaN panics" {
+  sim.allow_panics(1)
+  expect tasks.isolated(() => "{PValue.approximate(F64.nan())}") fails tasks.StopReport { .. }
 }

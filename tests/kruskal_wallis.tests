@@ -1,7 +1,9 @@
 import ranktests { KruskalWallis }
+import sim
+import tasks
 import ./model
 import ./p_values { approximates, counts }
-import ./samples { Grade, at_most, events, ints }
+import ./samples { Grade, at_most, events, grades, ints, ratings }
 
 type Sample = List<Grade> where 1 <= it.size <= 3
 type TinySample = List<Grade> where 1 <= it.size <= 2
@@ -23,6 +25,16 @@ test "a textbook example" {
   expect found.statistic.is_near(27.0 / 35.0, 1e-12)
   expect found.mean_ranks == [7.2, 9.0, 6.6]
   expect counts(found.p_value) == "179294/252252"
+}
+
+test "on two samples it counts as rank-sum does, but approximates without its correction" {
+  expect counts(run(ratings).p_value) == "14/252"
+  expect run(ratings).p_value == ranktests.rank_sum(ratings[0], ratings[1], at_most).p_value
+  expect run(ratings).statistic.is_near(60.0 / 13.0, 1e-12)
+
+  expect "{run(ratings, 0).p_value}" == "0.0317 (approximate)"
+  rough = ranktests.rank_sum(ratings[0], ratings[1], at_most, work_limit: 0)
+  expect "{rough.p_value}" == "0.0413 (approximate)"
 }
 
 test "the counts are those of trying every deal" (a: Sample, b: Sample, c: Sample) {
@@ -76,6 +88,12 @@ test "any two groups meet as they would alone" (a: Sample, b: Sample, c: Sample)
       expect found.matchup(i, j) == ranktests.rank_sum(first, second, at_most).matchup
     }
   }
+}
+
+test "asking for the matchup of a group that isn't there panics" {
+  found = run(grades)
+  sim.allow_panics(1)
+  expect tasks.isolated(() => found.matchup(0, 3)) fails tasks.StopReport { .. }
 }
 
 // The expected values come from the textbook formula, in 30-digit arithmetic.

@@ -1,7 +1,8 @@
 // Work limits from none to the largest that can be passed.
 
 import ranktests { PValue }
-import ./samples { Grade, at_most, ints }
+import ./p_values { counts }
+import ./samples { Grade, at_most, changes, grades, ints, ratings }
 
 type Sample = List<Grade> where 1 <= it.size <= 4
 
@@ -26,4 +27,21 @@ test "any limit gives the count or the approximation, and a high one gives the c
       expect p == counted[i] or (bits < 28 and p == rough[i])
     }
   }
+}
+
+// These hold the meter's charges still, since a change to one would change some callers' answers.
+test "rank-sum on the ratings takes just 3,710 steps" {
+  (limit, expected) = each((3710, "14/252"), (3709, "approximate"))
+  found = ranktests.rank_sum(ratings[0], ratings[1], at_most, work_limit: limit)
+  expect counts(found.p_value) == expected
+}
+
+test "signed-rank on the changes takes just 3,014 steps" {
+  (limit, expected) = each((3014, "10/256"), (3013, "approximate"))
+  expect counts(ranktests.signed_rank(changes, work_limit: limit).p_value) == expected
+}
+
+test "Kruskal-Wallis on the grades takes just 2,087,253 steps" {
+  (limit, expected) = each((2_087_253, "9640/2018016"), (2_087_252, "approximate"))
+  expect counts(ranktests.kruskal_wallis(grades, at_most, limit).p_value) == expected
 }

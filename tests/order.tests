@@ -15,6 +15,11 @@ test "falling values aren't one big tie just because each is close to the next" 
   ) fails :not_an_order
 }
 
+test "a tolerance that chains over 200 values together is refused" {
+  values = List.filled_by(300, i => i + 1)
+  expect ranktests.rank_sum(values[..150], values[150..], (a, b) => a <= b + 1) fails :not_an_order
+}
+
 test "among a few unequal values, a NaN is refused even if it ties with everything" {
   expect ranktests.rank_sum(
     [1.0, F64.nan(), 1.0],

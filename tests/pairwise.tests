@@ -40,6 +40,13 @@ test "with a control, each other sample is compared against it" {
   expect adjusted(either) == ["13/231", "113/462"]
 }
 
+test "the alternative is about the sample that's set against the control" {
+  expect pairwise(grades, at_most, 2, :less).map(pair => "{pair}") == [
+    "0 against 2: 0 wins, 1 tie, 24 losses, p = 0.00794 (exact), adjusted 0.0159 (exact)",
+    "1 against 2: 4 wins, 7 ties, 19 losses, p = 0.119 (exact), adjusted 0.119 (exact)",
+  ]
+}
+
 test "with no work allowed, all six p-values are approximate" {
   found = pairwise(grades, at_most, work_limit: 0)
   expect own(found) == ["approximate", "approximate", "approximate"]

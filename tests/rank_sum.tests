@@ -2,7 +2,7 @@ import big { Nat }
 import ranktests { Alternative, RankSum }
 import ./model
 import ./p_values { approximates, counts }
-import ./samples { Grade, Runner, at_most, events, in_words, ints }
+import ./samples { Grade, Runner, at_most, events, in_words, ints, ratings }
 
 type Sample = List<Grade> where 1 <= it.size <= 6
 
@@ -33,9 +33,7 @@ test "the counts are those of trying every arrangement" (first: Sample, second: 
   }
 }
 
-test "U counts half of the ties" {
-  expect run([4, 5, 5, 3, 5], [2, 3, 1, 3, 4]).statistic == 22.5
-}
+test "U counts half of the ties" { expect run(ratings[0], ratings[1]).statistic == 22.5 }
 
 test "U and the matchup are the textbook's, under any limit" (
   first: Sample,
@@ -63,6 +61,12 @@ test "relabeling in the same order changes nothing" (first: Sample, second: Samp
 test "samples that don't overlap are 2 arrangements of a 24-digit number" {
   found = run(List.filled_by(40, i => i), List.filled_by(40, i => 100 + i))
   expect counts(found.p_value) == "2/107507208733336176461620"
+}
+
+test "a p-value too small for a float is still exact" {
+  p = run(List.filled(600, 0), List.filled(600, 1)).p_value
+  expect "{p}" == "<1e-300 (exact)"
+  expect p.value() == 0.0
 }
 
 test "one value above 50,000 others is 2 of 50,001" {
@@ -101,10 +105,7 @@ test "past the work limit, it's the normal approximation" {
   expect approximates(run(at_term, earlier, :less, 0).p_value, 0.900775348203994)
   expect approximates(run(at_term, earlier, :greater, 0).p_value, 0.122311802563492)
   expect approximates(run(earlier, at_term, :two_sided, 0).p_value, 0.244623605126983)
-  expect approximates(
-    run([4, 5, 5, 3, 5], [2, 3, 1, 3, 4], :two_sided, 0).p_value,
-    0.041258044757493,
-  )
+  expect approximates(run(ratings[0], ratings[1], :two_sided, 0).p_value, 0.041258044757493)
 }
 
 test "the approximation is the textbook's for any samples" (first: Sample, second: Sample) {

@@ -3,6 +3,10 @@
 // With five grades, most samples have ties.
 pub type Grade = Int where 1 <= it <= 5
 
+// Two samples of ratings, and some paired differences with two zeros among them.
+pub const ratings: List<List<Int>> = [[4, 5, 5, 3, 5], [2, 3, 1, 3, 4]]
+pub const changes: List<Int> = [2, 1, 0, 1, -1, 3, 2, 0, 1, 2]
+
 // Three samples of grades, each higher than the one before.
 pub const grades: List<List<Int>> = [[1, 2, 2, 3, 1], [3, 4, 3, 5, 2, 4], [5, 5, 4, 5, 3]]
 

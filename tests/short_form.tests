@@ -4,7 +4,7 @@ import sim
 import tasks
 import ./model
 import ./p_values { exact, of_counts }
-import ./samples { at_most, events, grades }
+import ./samples { at_most, events, grades, ratings }
 
 fn span(low: Int, high: Int) -> List<Int> { List.filled_by(high - low + 1, i => low + i) }
 
@@ -22,7 +22,7 @@ fn of_float(chance: F64) -> Text {
 }
 
 test "each test's p-value has a short form" {
-  expect of_rank_sum([4, 5, 5, 3, 5], [2, 3, 1, 3, 4]) == "p = .056"
+  expect of_rank_sum(ratings[0], ratings[1]) == "p = .056"
   expect of_rank_sum(span(1, 4), span(5, 8)) == "p = .029*"
   expect of_rank_sum(span(1, 5), span(6, 10)) == "p = .008**"
   expect of_rank_sum([3, 3], [3, 3]) == "p > .999"
@@ -139,9 +139,9 @@ test "an approximation of rare events can't pass for a count" {
 }
 
 test "each test's approximation is labeled after its stars, whatever its sign" {
-  ratings = rank_sum([4, 5, 5, 3, 5], [2, 3, 1, 3, 4], at_most, work_limit: 0).p_value
-  expect ratings.short_form() == "p = .041* (approximate)"
-  expect "{ratings}" == "0.0413 (approximate)"
+  rough = rank_sum(ratings[0], ratings[1], at_most, work_limit: 0).p_value
+  expect rough.short_form() == "p = .041* (approximate)"
+  expect "{rough}" == "0.0413 (approximate)"
 
   expect of_rank_sum(events(1, 20_000), events(1, 2_000_000)) == "p < .001*** (approximate)"
   expect rank_sum([3, 3], [3, 3], at_most, work_limit: 0).p_value.short_form()

@@ -1,6 +1,7 @@
 import ranktests { Alternative, signed_rank }
 import ./model
 import ./p_values { approximates, counts }
+import ./samples
 
 type Change = Int where -6 <= it <= 6
 type Changes = List<Change> where 1 <= it.size <= 11
@@ -27,6 +28,14 @@ test "the counts are those of trying every choice of signs" (changes: Changes) {
     expect found.matchup.losses == differences.count(d => d < 0)
     expect signed_rank(differences.map(d => F64(d) / 3.0), alternative) == found
   }
+}
+
+test "zeros count in the matchup, though they aren't ranked" {
+  found = signed_rank(samples.changes)
+  expect counts(found.p_value) == "10/256"
+  expect found.statistic == 33.5
+  expect "{found.matchup}" == "7 wins, 2 ties, 1 loss"
+  expect found.matchup.win_rate() == 0.8
 }
 
 test "70 gains are 2 of the 2^70 choices" {
