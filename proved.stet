@@ -2,12 +2,12 @@
 // that it's called with. These are integers and floats in their usual order, and integers under any
 // comparison. Each claim is about the calls that return or fail, and doesn't rule out a panic.
 
-import ./core/arrangements { sample_totals, subset_totals }
 import ./core/kruskal_wallis
 import ./core/ranking
 import ./core/signed_rank
 import ./core/tails { is_p_value }
 import ./ranktests { Alternative, KruskalWallis, Pair, Problem, RankSum, SignedRank }
+import ./core/proofs/arrangements { sample_totals, subset_totals }
 
 // The first and last places that a value could take add up to twice their average.
 spec fn doubled_rank(values: [Int], value: Int) -> Int {

@@ -4,11 +4,11 @@
 part proofs/distribution
 
 import big { Nat, limbs_value }
-import ./arrangements { repeated }
 import ./binomials { Binomials, binomial }
 import ./starts { Start }
 import ./words
 import ./work { Budget, allocation_steps }
+import ./proofs/arrangements { repeated }
 
 // What it costs to compare and store one total, apart from its count.
 const entry_steps = 3

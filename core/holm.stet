@@ -3,8 +3,8 @@
 part proofs/holm
 
 import big { Integer, Nat }
-import ./fractions { Fraction }
 import ./p_value { PValue, Ratio }
+import ./proofs/fractions { Fraction }
 
 // An exact p-value's value. The claims never ask for an approximate one's.
 pub spec fn fraction(p: PValue) -> Fraction {

@@ -3,13 +3,13 @@
 import big { Integer, Nat }
 import ./binomials { multinomial }
 import ./chi_squared
-import ./dealing { Group, bar_of, empty_groups, passes, passing_deals }
-import ./deals { Hand, groups_of }
+import ./deal_counter { Hand, groups_of }
 import ./matchup { Matchup }
 import ./p_value { PValue, Ratio }
 import ./rank_sum
 import ./ranking
 import ./work { Budget, allocation_steps }
+import ./proofs/deal_spec { Group, bar_of, empty_groups, passes, passing_deals }
 
 // `statistic` is H, corrected for ties, and is 0 if every value ties. `mean_ranks` has one for each
 // group, where the lowest value's rank is 1.
@@ -138,8 +138,8 @@ fn exact(observed: [Hand], ranks: [Int], edit budget: Budget) -> Ratio {
   }
 
   ties = ranking.ties_of(ranks)
-  proof dealing.order_of_ranks_is_ignored(empty_groups(sizes), ranking.ranks_in(ties), ranks, bar)
-  tally = deals.count(
+  proof deal_spec.order_of_ranks_is_ignored(empty_groups(sizes), ranking.ranks_in(ties), ranks, bar)
+  tally = deal_counter.count(
     ties,
     sizes,
     hands => scale.score(hands).compare(threshold) >= 0,
@@ -170,12 +170,12 @@ fn Scale.new(sizes: [Int]) -> Scale {
   distinct = Set.of(sizes).keys()
   var product = Nat.from_u64(1)
   for done, size in distinct {
-    invariant product.value() == dealing.product(distinct[..done])
+    invariant product.value() == deal_spec.product(distinct[..done])
 
     product = product.mul(Nat.from_u64(u64(size)))
   }
 
-  proof dealing.product_is_a_multiple(distinct)
+  proof deal_spec.product_is_a_multiple(distinct)
   var weight_of_size = Map<Int, Nat>()
   for size in distinct {
     division = product.long_div_rem(Nat.from_u64(u64(size))) else panic("no group is empty")
@@ -209,7 +209,7 @@ spec fn Scale.weighs(self, hands: [Hand]) -> Bool {
 }
 
 spec fn Scale.exact_score(self, hands: [Hand]) -> Int {
-  dealing.score(groups_of(hands), @multiple.value())
+  deal_spec.score(groups_of(hands), @multiple.value())
 }
 
 proof fn Scale.keeps_order(self, hands: [Hand], observed: [Hand]) {
@@ -220,11 +220,11 @@ proof fn Scale.keeps_order(self, hands: [Hand], observed: [Hand]) {
 
   sizes = groups_of(observed).map(group => group.size)
   prove sizes == observed.map(hand => hand.size)
-  dealing.product_is_a_multiple(sizes)
-  dealing.any_multiple_will_do(
+  deal_spec.product_is_a_multiple(sizes)
+  deal_spec.any_multiple_will_do(
     groups_of(hands),
     groups_of(observed),
     @multiple.value(),
-    dealing.product(sizes),
+    deal_spec.product(sizes),
   )
 }

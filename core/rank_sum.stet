@@ -3,7 +3,6 @@
 part proofs/rank_sum
 
 import big { Nat }
-import ./arrangements { raised, sample_totals, subsets_up_to, within }
 import ./binomials { Binomials, binomial, symmetry }
 import ./distribution
 import ./matchup { Matchup }
@@ -12,6 +11,7 @@ import ./ranking { Tie, are_ranks, ranks_in }
 import ./subsets { Span }
 import ./tails { Alternative, Total, count_extreme }
 import ./work { Budget }
+import ./proofs/arrangements { raised, sample_totals, subsets_up_to, within }
 
 // What it costs to compare a tie's rank with both ends of a span, and to add its size.
 const tie_steps = 3

@@ -4,7 +4,7 @@
 // A shared rank can end in a half, so every rank in this package is doubled to keep it whole: the
 // ranks 1, 2.5, 2.5 and 4 are written 2, 5, 5 and 8.
 
-import ./arrangements { repeated }
+import ./proofs/arrangements { repeated }
 
 // Up to this many values, the comparison is checked on every pair. That takes n^2 calls of it.
 const max_fully_checked = 200

@@ -1,7 +1,6 @@
 // Wilcoxon's signed-rank test, on differences that have been ranked by their magnitudes.
 
 import big { Nat }
-import ./arrangements { subset_totals }
 import ./binomials { Binomials }
 import ./distribution
 import ./matchup { Matchup }
@@ -10,6 +9,7 @@ import ./ranking { are_ranks }
 import ./subsets
 import ./tails { Alternative, Total, is_p_value }
 import ./work { Budget, allocation_steps }
+import ./proofs/arrangements { subset_totals }
 
 // In `matchup`, a positive difference is a win, a zero is a tie and a negative one is a loss.
 // `statistic` is the total of the positive differences' ranks.

@@ -2,12 +2,12 @@
 // distributions are paired up, which is far less work than building the distribution of the whole.
 
 import big { Nat }
-import ./arrangements { raised, repeated, subsets_up_to }
 import ./binomials { Binomials }
 import ./distribution { Block, Distribution, scores_of }
 import ./ranking { Tie, ranks_in }
 import ./starts { Start }
 import ./work { Budget }
+import ./proofs/arrangements { raised, repeated, subsets_up_to }
 
 // The totals from `lowest` to `highest`, including both. It's empty if `highest` is lower.
 pub data Span { lowest: i128, highest: i128 }

@@ -1,9 +1,9 @@
 // What "at least as extreme" means for one total of doubled ranks.
 
 import big { Nat }
-import ./arrangements { within }
 import ./p_value { Ratio }
 import ./subsets { Span }
+import ./proofs/arrangements { within }
 
 // What a test looks for: that the first sample, or the differences, tend to be lower, higher, or
 // either.

@@ -1,9 +1,8 @@
-// Why a tie can be dealt all at once, by how many of its values each group takes. It's only for the
-// proofs, and none of it is compiled.
+// Why a tie can be dealt all at once, by how many of its values each group takes.
 
+import ../binomials { binomial, multinomial }
 import ./arrangements { repeated }
-import ./binomials { binomial, multinomial }
-import ./dealing { Bar, Group, given, passing_deals }
+import ./deal_spec { Bar, Group, given, passing_deals }
 
 // A tie's values have this `rank`. After them, the `rest` are dealt, and the deal must pass `bar`.
 pub spec data Round { rank: Int, rest: List<Int>, bar: Bar }
@@ -117,7 +116,7 @@ proof fn one_given_is_handed_on(
   decreases max(groups.size - first, 0)
 
   if first < groups.size {
-    dealing.gifts_commute(groups, first, round.rank, at, round.rank)
+    deal_spec.gifts_commute(groups, first, round.rank, at, round.rank)
     one_given_is_handed_on(groups, first + 1, at, offered, declined, round)
   }
 }
@@ -502,7 +501,7 @@ pub proof fn tie_at_once(groups: [Group], sizes: [Int], values: Int, round: Roun
 pub proof fn last_tie_fills_up(groups: [Group], rooms: [Int], rank: Int, bar: Bar) {
   require rooms.size == groups.size, every i, room in rooms { room == groups[i].room and room >= 0 }
   claim passing_deals(groups, repeated(rank, rooms.sum()), bar)
-    == if dealing.passes(with_shares(groups, rooms, rank), bar) { multinomial(rooms) } else { 0 }
+    == if deal_spec.passes(with_shares(groups, rooms, rank), bar) { multinomial(rooms) } else { 0 }
 
   round = Round { rank, rest: [], bar }
   handing_on_is_dealing(groups, rooms.sum(), round)

@@ -1,6 +1,6 @@
 // What a table of partial deals stands for, and the lemmas about it.
 
-part of deals
+part of deal_counter
 
 type Entry = MapEntry<List<Hand>, Int>
 
@@ -83,7 +83,7 @@ spec fn is_filled(full: [Hand], hands: [Hand], rank: Int) -> Bool {
 // Counts the passing deals that begin with one of these splits.
 spec fn by_splits(hands: [Hand], tried: [Split], round: Round) -> Int {
   opaque
-  tried.sum(split => sharing.deals_with(groups_of(hands), split.shares, round))
+  tried.sum(split => tie_lemmas.deals_with(groups_of(hands), split.shares, round))
 }
 
 proof fn zeros_add_nothing(
@@ -159,7 +159,7 @@ proof fn splits_deal_the_tie(hands: [Hand], sizes: [Int], all: [Split], values: 
   claim by_splits(hands, all, round)
     == passing_from(hands, round.rest + repeated(round.rank, values), round.bar)
 
-  sharing.tie_at_once(groups_of(hands), sizes, values, round)
+  tie_lemmas.tie_at_once(groups_of(hands), sizes, values, round)
 }
 
 proof fn one_more_split(hands: [Hand], all: [Split], at: Int, times: Int, round: Round) {
@@ -167,7 +167,7 @@ proof fn one_more_split(hands: [Hand], all: [Split], at: Int, times: Int, round:
     all[at].shares.size == hands.size,
     all[at].ways.value() == multinomial(all[at].shares)
 
-  spec dealt = sharing.with_shares(groups_of(hands), all[at].shares, round.rank)
+  spec dealt = tie_lemmas.with_shares(groups_of(hands), all[at].shares, round.rank)
   claim times * by_splits(hands, all[..at + 1], round)
     == times * by_splits(hands, all[..at], round)
       + if are_within(all[at].shares, hands) {
@@ -180,12 +180,12 @@ proof fn one_more_split(hands: [Hand], all: [Split], at: Int, times: Int, round:
     == by_splits(hands, all[..at], round)
       + all[at].ways.value() * passing_deals(dealt, round.rest, round.bar)
   if dealt.find_where(group => group.room < 0) is some(overfull) {
-    sharing.overfull_never_passes(dealt, overfull, round.rest, round.bar)
+    tie_lemmas.overfull_never_passes(dealt, overfull, round.rest, round.bar)
   }
 }
 
 proof fn next_state(dealt: [Hand], hands: [Hand], shares: [Int], sizes: [Int], round: Round) {
-  spec unsorted = sharing.with_shares(groups_of(hands), shares, round.rank)
+  spec unsorted = tie_lemmas.with_shares(groups_of(hands), shares, round.rank)
 
   require is_state(hands, sizes, round.rest.size + shares.sum())
   require are_within(shares, hands), shares.all(share => share >= 0)
@@ -194,7 +194,7 @@ proof fn next_state(dealt: [Hand], hands: [Hand], shares: [Int], sizes: [Int], r
   claim is_state(dealt, sizes, round.rest.size)
   claim passing_from(dealt, round.rest, round.bar) == passing_deals(unsorted, round.rest, round.bar)
 
-  dealing.order_of_groups_is_ignored(groups_of(dealt), unsorted, round.rest, round.bar)
+  deal_spec.order_of_groups_is_ignored(groups_of(dealt), unsorted, round.rest, round.bar)
   prove unsorted.map(group => group.size) == sizes
   permutation_map(groups_of(dealt), unsorted, group => group.size)
   permutation_sorted(groups_of(dealt).map(group => group.size), sizes, (a, b) => a < b)
@@ -262,8 +262,8 @@ proof fn first_state(
     prove values_with_rank(ties + [last], rank) == values_with_rank(all_ties, rank)
   }
 
-  dealing.order_of_groups_is_ignored(empty_groups(rising), empty_groups(sizes), ranks, bar)
-  dealing.order_of_ranks_is_ignored(empty_groups(sizes), ranks, ranks_in(all_ties), bar)
+  deal_spec.order_of_groups_is_ignored(empty_groups(rising), empty_groups(sizes), ranks, bar)
+  deal_spec.order_of_ranks_is_ignored(empty_groups(sizes), ranks, ranks_in(all_ties), bar)
 }
 
 proof fn last_state(full: [Hand], hands: [Hand], sizes: [Int], last: Tie, bar: Bar) {
@@ -273,8 +273,8 @@ proof fn last_state(full: [Hand], hands: [Hand], sizes: [Int], last: Tie, bar: B
   claim passing_from(hands, repeated(last.rank, last.size), bar)
     == if passes(groups_of(full), bar) { multinomial(rooms) } else { 0 }
 
-  prove groups_of(full) == sharing.with_shares(groups_of(hands), rooms, last.rank)
-  sharing.last_tie_fills_up(groups_of(hands), rooms, last.rank, bar)
+  prove groups_of(full) == tie_lemmas.with_shares(groups_of(hands), rooms, last.rank)
+  tie_lemmas.last_tie_fills_up(groups_of(hands), rooms, last.rank, bar)
 }
 
 // Both are the number of deals that pass a bar of zero.
@@ -283,9 +283,9 @@ proof fn order_of_sizes_is_ignored(a: [Int], b: [Int]) {
   claim multinomial(a) == multinomial(b)
 
   bar = Bar { multiple: 0, threshold: 0 }
-  prove passes(sharing.with_shares(empty_groups(a), a, 0), bar)
-  prove passes(sharing.with_shares(empty_groups(b), b, 0), bar)
-  sharing.last_tie_fills_up(empty_groups(a), a, 0, bar)
-  sharing.last_tie_fills_up(empty_groups(b), b, 0, bar)
-  dealing.order_of_groups_is_ignored(empty_groups(a), empty_groups(b), repeated(0, a.sum()), bar)
+  prove passes(tie_lemmas.with_shares(empty_groups(a), a, 0), bar)
+  prove passes(tie_lemmas.with_shares(empty_groups(b), b, 0), bar)
+  tie_lemmas.last_tie_fills_up(empty_groups(a), a, 0, bar)
+  tie_lemmas.last_tie_fills_up(empty_groups(b), b, 0, bar)
+  deal_spec.order_of_groups_is_ignored(empty_groups(a), empty_groups(b), repeated(0, a.sum()), bar)
 }

@@ -1,16 +1,16 @@
 // The dynamic program behind the Kruskal-Wallis test. It deals the ranks out to the groups, one tie
 // at a time, and counts the deals that lead to each combination of rank totals.
 
-part proofs/deals
+part proofs/deal_counter
 
 import big { Nat, limbs_value }
-import ./arrangements { repeated }
 import ./binomials { Binomials, multinomial }
-import ./dealing { Bar, Group, empty_groups, passes, passing_deals }
 import ./ranking { Tie, ranks_in }
-import ./sharing { Round, first_shares, followed_by, one_longer }
 import ./words
 import ./work { Budget, allocation_steps, list_words }
+import ./proofs/arrangements { repeated }
+import ./proofs/deal_spec { Bar, Group, empty_groups, passes, passing_deals }
+import ./proofs/tie_lemmas { Round, first_shares, followed_by, one_longer }
 
 // What it costs to find a state in a large table, and to build, sort and hash each of its hands.
 const lookup_steps = 60
@@ -238,7 +238,7 @@ fn Table.after(
 
 // Sets `dealt` to the state in which each hand has taken its share of a tie.
 inline fn deal_shares(edit dealt: List<Hand>, hands: [Hand], shares: [Int], rank: Int) {
-  claim is_permutation(groups_of(dealt), sharing.with_shares(groups_of(hands), shares, rank))
+  claim is_permutation(groups_of(dealt), tie_lemmas.with_shares(groups_of(hands), shares, rank))
   claim is_rising(dealt.map(hand => hand.size))
 
   dealt.clear()
@@ -248,7 +248,7 @@ inline fn deal_shares(edit dealt: List<Hand>, hands: [Hand], shares: [Int], rank
     dealt.push(hand.taking(shares[i], rank))
   }
 
-  prove groups_of(dealt) == sharing.with_shares(groups_of(hands), shares, rank)
+  prove groups_of(dealt) == tie_lemmas.with_shares(groups_of(hands), shares, rank)
   dealt.sort()
 }
 

@@ -1,5 +1,4 @@
-// What the Kruskal-Wallis test's exact count is a count of, and facts about it. It's only for the
-// proofs, and none of it is compiled.
+// What the Kruskal-Wallis test's exact count is a count of, and facts about it.
 
 import ./arrangements
 

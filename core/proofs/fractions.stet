@@ -1,4 +1,4 @@
-// Fractions of any size, for the claims about adjusted p-values. Nothing here is compiled.
+// Fractions of any size, for the claims about adjusted p-values.
 
 pub spec data Fraction { top: Int, bottom: Int }
 

@@ -1,8 +1,7 @@
-// What the exact counts are counts of, and facts about them. It's only for the proofs, and none of
-// it is compiled.
+// What the exact counts are counts of, and facts about them.
 
 import big
-import ./binomials { binomial }
+import ../binomials { binomial }
 
 // Lists the total of each subset of the ranks. In the signed-rank test, a subset is one choice of
 // which differences are positive.
