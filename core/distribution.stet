@@ -23,35 +23,6 @@ pub type Distribution { totals: List<i128>, counts: List<u64>, width: Size }
   claim @counts.size == @totals.size * @width
   claim is_rising(@totals)
 
-spec fn is_rising(totals: [i128]) -> Bool {
-  every j in 0..totals.size {
-    totals[j] >= 0 and every i in 0..j { totals[i] <= totals[j] }
-  }
-}
-
-// The score of each item in some blocks.
-pub spec fn scores_of(blocks: [Block]) -> [Int] {
-  claim every score in result { score >= 0 }
-
-  last = blocks.last() else return []
-  scores_of(blocks[..blocks.size - 1]) + repeated(last.score, last.size)
-}
-
-// How many subsets the table has with a total of at most `limit`.
-spec fn Distribution.up_to(self, limit: Int) -> Int { @first(@totals.size, limit) }
-
-// How many pairs of a subset from each table have a joint total of at most `limit`.
-pub spec fn Distribution.pairs(self, other: Distribution, limit: Int) -> Int {
-  @paired(@totals.size, other, limit)
-}
-
-// As far as `highest`, the table counts just the subsets of a start and the items with these
-// scores.
-pub spec fn Distribution.is_of(self, start: Start, scores: [Int], highest: Int) -> Bool {
-  (every score in scores { score >= 0 })
-    and every limit in 0..=highest { @up_to(limit) == start.up_to(scores, limit) }
-}
-
 // Counts the subsets of the start's and the blocks' items by their totals, up to `highest`. No
 // total may have more subsets than fit in `max_bits` bits.
 pub fn Distribution.of(
