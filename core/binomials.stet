@@ -1,5 +1,7 @@
 // Counts the ways to choose among values that tie.
 
+part proofs/binomials
+
 import big { Nat }
 import ./work { Budget, allocation_steps, list_words }
 
@@ -18,29 +20,6 @@ type Entry { n: Size, k: Size, ways: Nat }
 // memory. `held` is about how many words they take.
 pub type Binomials { rows: Map<Int, Deque<Entry>> = Map(), held: i128 = 0 }
   claim every n, row in @rows { is_stretch_of_row(row.items(), n) }
-
-// The number of ways to choose k of n things, which either leave out the last thing or take it.
-pub spec fn binomial(n: Int, k: Int) -> Int {
-  claim result >= 0
-  claim if k < 0 or k > max(n, 0) { result == 0 }
-  claim if k == 0 { result == 1 }
-
-  if n <= 0 {
-    return if k == 0 { 1 } else { 0 }
-  }
-
-  binomial(n - 1, k) + binomial(n - 1, k - 1)
-}
-
-// The number of ways to deal things into groups of these sizes, by choosing the last group first.
-pub spec fn multinomial(sizes: [Int]) -> Int {
-  last = sizes.last() else return 1
-  multinomial(sizes[..sizes.size - 1]) * binomial(sizes.sum(), last)
-}
-
-spec fn is_stretch_of_row(row: [Entry], n: Int) -> Bool {
-  row.size > 0 and every i, entry in row { entry.n == n and entry.k == row[0].k + i }
-}
 
 pub fn Binomials.new() -> Binomials { Binomials {} }
 
@@ -163,31 +142,4 @@ pub fn Binomials.deal(edit self, sizes: [Int], edit budget: Budget) -> Nat {
   }
 
   ways
-}
-
-proof fn along_row(n: Int, k: Int) {
-  require n >= 0
-  claim binomial(n, k) * k == binomial(n, k - 1) * (n - k + 1)
-
-  if n > 0 {
-    along_row(n - 1, k)
-    along_row(n - 1, k - 1)
-  }
-}
-
-proof fn along_column(n: Int, k: Int) {
-  require n > 0
-  claim binomial(n - 1, k) * n == binomial(n, k) * (n - k)
-
-  along_row(n - 1, k)
-}
-
-pub proof fn symmetry(n: Int, k: Int) {
-  require n >= 0
-  claim binomial(n, k) == binomial(n, n - k)
-
-  if n > 0 {
-    symmetry(n - 1, k)
-    symmetry(n - 1, k - 1)
-  }
 }

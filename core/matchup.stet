@@ -1,13 +1,9 @@
 // How often one group beats another.
 
+part proofs/matchup
+
 // The pairs in which the first side had the higher value, the same value and the lower value.
 pub data Matchup { wins: Int, ties: Int, losses: Int } where wins >= 0 and ties >= 0 and losses >= 0
-
-pub spec fn Matchup.is_between(self, first: [Int], second: [Int]) -> Bool {
-  @wins == first.sum(a => second.count(b => b < a))
-    and @ties == first.sum(a => second.count(b => b == a))
-    and @losses == first.sum(a => second.count(b => b > a))
-}
 
 // Sets each rank of `first` against each rank of `second`.
 pub fn between(first: [Int], second: [Int]) -> Matchup {
@@ -49,15 +45,4 @@ pub Matchup is Shown {
     "{@wins.with_noun("win", "wins")}, {@ties.with_noun("tie", "ties")}, "
       + @losses.with_noun("loss", "losses")
   }
-}
-
-// If the items that pass a test are just those before `end`, then `end` of them pass.
-proof fn count_of_prefix(xs: [Int], end: Int, passes: fn(Int) -> Bool) {
-  require 0 <= end <= xs.size, every i, x in xs { passes(x) == (i < end) }
-  claim xs.count(passes) == end
-}
-
-proof fn trichotomy(xs: [Int], a: Int) {
-  claim xs.count(b => b <= a) == xs.count(b => b < a) + xs.count(b => b == a)
-  claim xs.size == xs.count(b => b <= a) + xs.count(b => b > a)
 }

@@ -3,6 +3,8 @@
 //
 // The caller makes `sum` wide enough. If it isn't, an index guard panics, so a count never wraps.
 
+part proofs/words
+
 import big { limbs_value, place_value }
 
 // Adds `count` to `sum`.
@@ -83,11 +85,4 @@ inline fn without_leading_zeros(count: [u64]) -> [u64] {
   while size > 0 and count[size - 1] == 0 { size -= 1 }
   proof big.value_of_zeros(count[size..])
   count[..size]
-}
-
-// Adding to one word leaves a new word there and a carry, which together are worth what was added.
-proof fn column(sum: [u64], at: Int, added: Int, word: u64, carry: Int) {
-  require 0 <= at < sum.size, word + (1 << 64) * carry == sum[at] + added
-  claim limbs_value(sum.with_item_at(at, word)) + place_value(2 * (at + 1)) * carry
-    == limbs_value(sum) + place_value(2 * at) * added
 }
