@@ -23,9 +23,6 @@ pub data Hand { size: Int, room: Int, total: i128 }
 
 Hand is Ordered
 
-pub spec fn Hand.group(self) -> Group { Group { size: @size, room: @room, total: @total } }
-pub spec fn groups_of(hands: [Hand]) -> [Group] { hands.map(hand => hand.group()) }
-
 // A state has a hand for each group. They're kept sorted, so states that differ only by swapping
 // groups of one size share an entry. Each state's value is where its `width` words start in
 // `counts`.

@@ -20,40 +20,6 @@ const tie_steps = 3
 // Mann and Whitney's U, which is the first sample's wins and half its ties.
 pub data RankSum { p_value: PValue, matchup: Matchup, statistic: F64 }
 
-// Says whether a ratio counts every choice of which ranks are the first sample's, and those whose
-// total is at least as extreme as the real one.
-pub spec fn is_p_value(
-  ratio: Ratio,
-  ranks: [Int],
-  first_size: Int,
-  alternative: Alternative,
-) -> Bool {
-  0 <= first_size <= ranks.size
-    and tails.is_p_value(
-      ratio,
-      sample_totals(ranks, first_size),
-      ranks[..first_size].sum(),
-      first_size * (ranks.size + 1),
-      alternative,
-    )
-}
-
-// The matchup is that of these ranks, and so is the p-value if it's exact.
-pub spec fn RankSum.is_right_for(
-  self,
-  ranks: [Int],
-  first_size: Int,
-  alternative: Alternative,
-) -> Bool {
-  0 <= first_size <= ranks.size
-    and @matchup.is_between(ranks[..first_size], ranks[first_size..])
-    and if are_ranks(ranks) and @p_value is :exact(ratio) {
-      is_p_value(ratio, ranks, first_size, alternative)
-    } else {
-      true
-    }
-}
-
 // The first `first_size` ranks are the first sample's, and the rest are the second's.
 pub fn of_ranks(
   ranks: [Int],

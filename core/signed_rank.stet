@@ -1,5 +1,7 @@
 // Wilcoxon's signed-rank test, on differences that have been ranked by their magnitudes.
 
+part proofs/signed_rank
+
 import big { Nat }
 import ./binomials { Binomials }
 import ./distribution
@@ -14,22 +16,6 @@ import ./proofs/arrangements { subset_totals }
 // In `matchup`, a positive difference is a win, a zero is a tie and a negative one is a loss.
 // `statistic` is the total of the positive differences' ranks.
 pub data SignedRank { p_value: PValue, matchup: Matchup, statistic: F64 }
-
-// If the p-value is exact, it counts every choice of signs for these ranks, and those whose
-// positive total is at least as extreme as that of the first `wins`.
-pub spec fn SignedRank.is_right_for(
-  self,
-  ranks: [Int],
-  wins: Int,
-  alternative: Alternative,
-) -> Bool {
-  0 <= wins <= ranks.size
-    and if are_ranks(ranks) and @p_value is :exact(ratio) {
-      is_p_value(ratio, subset_totals(ranks), ranks[..wins].sum(), ranks.sum() / 2, alternative)
-    } else {
-      true
-    }
-}
 
 // Says whether |a| <= |b|. It negates neither, since the lowest Int has no opposite.
 pub fn magnitude_at_most<N: Number>(a: N, b: N) -> Bool {

@@ -1,5 +1,7 @@
 // What "at least as extreme" means for one total of doubled ranks.
 
+part proofs/tails
+
 import big { Nat }
 import ./p_value { Ratio }
 import ./subsets { Span }
@@ -18,35 +20,6 @@ pub table Alternative.reversed(self) -> Alternative {
 // An observed total, and what luck alone would make of it. No total is above `highest`.
 pub data Total { observed: i128, mean: i128, highest: i128 }
   where 0 <= observed <= highest and 0 <= mean <= highest
-
-pub spec fn is_as_extreme(total: Int, observed: Int, mean: Int, alternative: Alternative) -> Bool {
-  match alternative {
-    :less => total <= observed
-    :greater => total >= observed
-    :two_sided => (total - mean).abs() >= (observed - mean).abs()
-  }
-}
-
-pub spec fn count_extreme(
-  totals: [Int],
-  observed: Int,
-  mean: Int,
-  alternative: Alternative,
-) -> Int {
-  totals.count(total => is_as_extreme(total, observed, mean, alternative))
-}
-
-// Says whether a ratio is the exact p-value, given a list with the total of every arrangement.
-pub spec fn is_p_value(
-  ratio: Ratio,
-  totals: [Int],
-  observed: Int,
-  mean: Int,
-  alternative: Alternative,
-) -> Bool {
-  ratio.all.value() == totals.size
-    and ratio.extreme.value() == count_extreme(totals, observed, mean, alternative)
-}
 
 // Returns the totals that are less extreme than the observed one. Unlike the extreme ones, they're
 // always a single span.
@@ -93,20 +66,4 @@ pub fn Total.normal_chance(self, alternative: Alternative, variance: F64) -> F64
     :greater => (F64(excess - 1) / scale).erfc() / 2.0
     :two_sided => (F64(max(excess.abs() - 1, 0)) / scale).erfc()
   }
-}
-
-pub proof fn Total.the_rest_are_extreme(
-  self,
-  totals: [Int],
-  alternative: Alternative,
-  milder: Span,
-) {
-  require every total in totals { 0 <= total <= @highest }
-  require every total in 0..=@highest {
-    (milder.lowest <= total <= milder.highest)
-      == not is_as_extreme(total, @observed, @mean, alternative)
-  }
-
-  claim count_extreme(totals, @observed, @mean, alternative)
-    == totals.size - within(totals, milder.lowest, milder.highest)
 }

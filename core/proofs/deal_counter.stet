@@ -2,6 +2,10 @@
 
 part of deal_counter
 
+pub spec fn Hand.group(self) -> Group { Group { size: @size, room: @room, total: @total } }
+
+pub spec fn groups_of(hands: [Hand]) -> [Group] { hands.map(hand => hand.group()) }
+
 type Entry = MapEntry<List<Hand>, Int>
 
 // Each state has its own words.

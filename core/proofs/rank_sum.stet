@@ -1,6 +1,40 @@
-// The lemmas about choosing a sample from the ranks.
+// What a right rank-sum result is, and the lemmas about choosing a sample from the ranks.
 
 part of rank_sum
+
+// Says whether a ratio counts every choice of which ranks are the first sample's, and those whose
+// total is at least as extreme as the real one.
+pub spec fn is_p_value(
+  ratio: Ratio,
+  ranks: [Int],
+  first_size: Int,
+  alternative: Alternative,
+) -> Bool {
+  0 <= first_size <= ranks.size
+    and tails.is_p_value(
+      ratio,
+      sample_totals(ranks, first_size),
+      ranks[..first_size].sum(),
+      first_size * (ranks.size + 1),
+      alternative,
+    )
+}
+
+// The matchup is that of these ranks, and so is the p-value if it's exact.
+pub spec fn RankSum.is_right_for(
+  self,
+  ranks: [Int],
+  first_size: Int,
+  alternative: Alternative,
+) -> Bool {
+  0 <= first_size <= ranks.size
+    and @matchup.is_between(ranks[..first_size], ranks[first_size..])
+    and if are_ranks(ranks) and @p_value is :exact(ratio) {
+      is_p_value(ratio, ranks, first_size, alternative)
+    } else {
+      true
+    }
+}
 
 proof fn lists_every_sample(ranks: [Int], size: Int, top_rank: Int) {
   require every rank in ranks { 0 <= rank <= top_rank }
