@@ -1,5 +1,7 @@
 // Which samples are compared with which, and what's found for each pair.
 
+part proofs/pairs
+
 import ./matchup { Matchup }
 import ./p_value { PValue }
 
@@ -26,33 +28,6 @@ pub fn Pair.short_form(self) -> Text {
   claim result.ends_with(" (approximate)") == (@adjusted is :approximate(_))
 
   "{@first} against {@second}: adjusted {@adjusted.short_form()}"
-}
-
-pub spec fn is_compared(first: Int, second: Int, count: Int, control: Int?) -> Bool {
-  0 <= first < count and match control {
-    some(at) => second == at and first != at
-    none => first < second < count
-  }
-}
-
-// Says whether a list has just the pairs to be compared, each once, in order of the first position
-// and then the second.
-pub spec fn lists_all(listed: [(Int, Int)], count: Int, control: Int?) -> Bool {
-  (every pair in listed { is_compared(pair.0, pair.1, count, control) })
-    and (every first in 0..count {
-      every second in 0..count {
-        if is_compared(first, second, count, control) { listed.has((first, second)) }
-      }
-    })
-    and is_rising(listed)
-}
-
-spec fn is_rising(listed: [(Int, Int)]) -> Bool {
-  every j in 0..listed.size {
-    every i in 0..j {
-      listed[i].0 < listed[j].0 or (listed[i].0 == listed[j].0 and listed[i].1 < listed[j].1)
-    }
-  }
 }
 
 // Lists the positions to compare among this many samples: each other one against the control if

@@ -1,6 +1,59 @@
-// Why one pass over the sorted p-values gives Holm's figures.
+// What Holm's figures are, and why one pass over the sorted p-values gives them.
 
 part of holm
+
+// An exact p-value's value. The claims never ask for an approximate one's.
+pub spec fn fraction(p: PValue) -> Fraction {
+  claim result.is_chance()
+
+  :exact(ratio) = p else return Fraction { top: 1, bottom: 1 }
+  Fraction { top: ratio.extreme.value(), bottom: ratio.all.value() }
+}
+
+// A p-value is multiplied by the number of those that are at least as high. That's m for the
+// smallest, m - 1 for the next and so on, with no need to say which of two equal ones comes first.
+pub spec fn product_for(p: Fraction, all: [Fraction]) -> Fraction {
+  p.times(all.count(other => p.is_at_most(other)))
+}
+
+// Holm's figure is the largest product of any p-value up to one's own.
+pub spec fn is_figure(figure: Fraction, own: Fraction, all: [Fraction]) -> Bool {
+  (every p in all {
+    if p.is_at_most(own) { product_for(p, all).is_at_most(figure) }
+  }) and any p in all { p.is_at_most(own) and figure.is_at_most(product_for(p, all)) }
+}
+
+// The sort is only known to be right if it could compare any two ratios, which it can unless
+// multiplying them runs out of memory.
+pub spec fn can_compare(p_values: [PValue]) -> Bool {
+  every a in p_values {
+    every b in p_values { is_below(a, b) returns _ }
+  }
+}
+
+// Each result has the right label, and if that's exact it's Holm's figure.
+pub spec fn is_adjustment(adjusted: [PValue], p_values: [PValue]) -> Bool {
+  is_exact = p_values.all(p => p is :exact(_))
+  adjusted.size == p_values.size
+    and (every p in adjusted { (p is :exact(_)) == is_exact })
+    and if is_exact and can_compare(p_values) {
+      every i, own in p_values {
+        is_figure(fraction(adjusted[i]), fraction(own), p_values.map(p => fraction(p)))
+      }
+    } else {
+      true
+    }
+}
+
+// A result is from its own p-value to 1. This leaves out an exact one that was rounded to a float.
+pub spec fn is_within_bounds(adjusted: PValue, own: PValue) -> Bool {
+  match (adjusted, own) {
+    (:exact(_), :exact(_)) => fraction(own).is_at_most(fraction(adjusted))
+    (:approximate(raised), :approximate(chance)) => chance <= raised <= 1.0
+    (:approximate(raised), :exact(_)) => raised <= 1.0
+    (:exact(_), :approximate(_)) => false
+  }
+}
 
 // Says whether `order` lists positions from the smallest fraction's up.
 spec fn is_rising(all: [Fraction], order: [Int]) -> Bool {
