@@ -7,7 +7,7 @@ import big { Nat, limbs_value }
 import ./binomials { Binomials, multinomial }
 import ./ranking { Tie, ranks_in }
 import ./words
-import ./work { Budget, allocation_steps, list_words }
+import ./work { Budget, allocation_steps, charged_hand_words, list_words }
 import ./proofs/arrangements { repeated }
 import ./proofs/deal_spec { Bar, Group, empty_groups, passes, passing_deals }
 import ./proofs/tie_lemmas { Round, first_shares, followed_by, one_longer }
@@ -17,8 +17,7 @@ const lookup_steps = 60
 const hand_steps = 12
 
 // A group of `size` values, partway through a deal. It has `room` for more, and its ranks so far
-// add up to `total`. It's charged as three words, though it takes four, since charging more would
-// turn some exact p-values into approximations.
+// add up to `total`.
 pub data Hand { size: Int, room: Int, total: i128 }
 
 Hand is Ordered
@@ -224,7 +223,7 @@ fn Table.after(
       deal_shares(edit dealt, hands, split.shares, tie.rank)
       proof next_state(dealt, hands, split.shares, sizes, round)
       next.add(dealt, @count(start), split.ways.limbs, later, bar)
-      budget.hold(i128(next.states.size) * (2 * list_words + 3 * hands.size + @width))
+      budget.hold(i128(next.states.size) * charged_state_words(hands.size, @width))
     }
 
     spec done += 1
@@ -250,6 +249,12 @@ inline fn deal_shares(edit dealt: List<Hand>, hands: [Hand], shares: [Int], rank
 }
 
 fn move_steps(groups: Size) -> i128 { lookup_steps + i128(groups) * hand_steps }
+
+// A state is charged for its list of hands, for its place in the Map as if that were another list,
+// and for its count.
+fn charged_state_words(groups: Size, width: Size) -> Int {
+  2 * list_words + charged_hand_words * groups + width
+}
 
 fn has_room(hands: [Hand], shares: [Int]) -> Bool {
   claim if shares.size == hands.size { result == are_within(shares, hands) }

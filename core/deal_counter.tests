@@ -80,7 +80,7 @@ test "a hopeless count gives up long before its budget is spent" {
   expect budget.left > 90_000_000
 }
 
-test "the memory of a table's states and counts is paid for" {
+test "a table is charged for each state's list, hands and count" {
   sizes = [20, 21, 22]
   var binomials = Binomials(), earlier = Budget(1 << 40), budget = Budget(1 << 40)
   var table = Table { width: 3 }
@@ -97,7 +97,8 @@ test "the memory of a table's states and counts is paid for" {
     bar,
   )
   expect next.states.size == 231
-  expect budget.most_held >= next.states.size * (list_words + 3 * sizes.size) + next.counts.size
+  expect budget.most_held
+    >= next.states.size * (list_words + charged_hand_words * sizes.size) + next.counts.size
 }
 
 test "the memory of a tie's splits is paid for, with their counts" {

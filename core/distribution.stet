@@ -7,7 +7,7 @@ import big { Nat, limbs_value }
 import ./binomials { Binomials, binomial }
 import ./starts { Start }
 import ./words
-import ./work { Budget, allocation_steps }
+import ./work { Budget, allocation_steps, charged_total_words }
 import ./proofs/arrangements { repeated }
 
 // What it costs to compare and store one total, apart from its count.
@@ -17,8 +17,7 @@ const entry_steps = 3
 pub data Block { score: i128, size: Size } where score > 0
 
 // Only the totals that occur are stored, in rising order, so heavy ties make a small table.
-// `counts` has `width` words for each of them. A total is charged as one word, though it takes two,
-// since charging more would turn some exact p-values into approximations.
+// `counts` has `width` words for each of them.
 pub type Distribution { totals: List<i128>, counts: List<u64>, width: Size }
   claim @counts.size == @totals.size * @width
   claim is_rising(@totals)
@@ -197,7 +196,7 @@ fn Distribution.scaled(
   size = @size_up_to(highest)
   each_steps = entry_steps + width + i128(@width) * factor.limbs.size
   budget.spend(2 * allocation_steps + size * each_steps)
-  budget.hold(i128(size) * (1 + width))
+  budget.hold(i128(size) * (charged_total_words + width))
 
   var counts = List<u64>.filled(size * width, 0)
   for i in 0..size {
@@ -245,7 +244,7 @@ fn Distribution.merged(
 
   others = other.size_up_to(highest - shift)
   budget.spend(2 * allocation_steps + i128(@size() + others) * (entry_steps + width))
-  budget.hold(i128(@size() + others) * (1 + width))
+  budget.hold(i128(@size() + others) * (charged_total_words + width))
 
   var totals = List<i128>(), counts = List<u64>(), i = 0, j = 0
   totals.reserve(@size() + others)

@@ -14,7 +14,12 @@ test "memory is paid for once, at its peak" {
   expect budget.hold(11) fails OverLimit { .. }
 }
 
-test "500,000,000 steps can't pay for a table of over 100 MB" {
+test "500,000,000 steps can't pay for a table that's charged as over 100 MB" {
   var budget = Budget(500_000_000)
   expect budget.hold(100_000_000 / 8 + 1) fails OverLimit { .. }
+}
+
+// The other tests go by these names. Changing either figure would change some callers' answers.
+test "a hand is charged as three words, and a total as one" {
+  expect (charged_hand_words, charged_total_words) == (3, 1)
 }

@@ -29,7 +29,7 @@ test "any limit gives the count or the approximation, and a high one gives the c
   }
 }
 
-// These hold the meter's charges still, since a change to one would change some callers' answers.
+// A change in what these counts are charged would change the answers at some limits.
 test "rank-sum on the ratings takes just 3,710 steps" {
   (limit, expected) = each((3710, "14/252"), (3709, "approximate"))
   found = ranktests.rank_sum(ratings[0], ratings[1], at_most, work_limit: limit)
