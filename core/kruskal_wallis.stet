@@ -6,6 +6,7 @@ import big { Integer, Nat }
 import ./binomials { multinomial }
 import ./chi_squared
 import ./deal_counter { Hand, groups_of }
+import ./fallback
 import ./matchup { Matchup }
 import ./p_value { PValue, Ratio }
 import ./rank_sum
@@ -53,7 +54,7 @@ pub fn of_ranks(ranks: [Int], sizes: [Int], work_limit: Size) -> KruskalWallis {
   prove hands.map(hand => hand.size) == sizes
   statistic = statistic_of(hands, ranks)
   KruskalWallis {
-    p_value: p_value.count_or_approximate(
+    p_value: fallback.count_or_approximate(
       work_limit,
       (edit budget) => exact(hands, ranks, edit budget),
       () => chi_squared.chance_above(statistic, sizes.size - 1),

@@ -5,23 +5,9 @@ fn ratio(extreme: u64, all: u64) -> Ratio {
   Ratio { extreme: Nat.from_u64(extreme), all: Nat.from_u64(all) }
 }
 
-fn costing_ten_steps(work_limit: Size) -> PValue {
-  count_or_approximate(
-    work_limit,
-    (edit budget) => {
-      budget.spend(10)
-      ratio(2, 70)
-    },
-    () => 0.03,
-  )
-}
-
-expect costing_ten_steps(10) == :exact(ratio(2, 70))
-expect costing_ten_steps(9) == :approximate(0.03)
-
 test "a p-value always prints with its label" {
-  expect "{costing_ten_steps(10)}" == "0.0286 (exact)"
-  expect "{costing_ten_steps(9)}" == "0.03 (approximate)"
+  expect "{PValue.exact(ratio(2, 70))}" == "0.0286 (exact)"
+  expect "{PValue.approximate(0.03)}" == "0.03 (approximate)"
   expect "{PValue.exact(ratio(7, 7))}" == "1 (exact)"
   expect "{PValue.approximate(0.09996)}" == "0.1 (approximate)"
   expect "{PValue.approximate(1.23456e-40)}" == "1.23e-40 (approximate)"

@@ -5,6 +5,7 @@ part proofs/rank_sum
 import big { Nat }
 import ./binomials { Binomials, binomial, symmetry }
 import ./distribution
+import ./fallback
 import ./matchup { Matchup }
 import ./p_value { PValue, Ratio }
 import ./ranking { Tie, are_ranks, ranks_in }
@@ -33,7 +34,7 @@ pub fn of_ranks(
 
   pairs = matchup.between(ranks[..first_size], ranks[first_size..])
   RankSum {
-    p_value: p_value.count_or_approximate(
+    p_value: fallback.count_or_approximate(
       work_limit,
       (edit budget) => exact(ranks, first_size, alternative, edit budget),
       () => approximate(ranks, first_size, alternative),

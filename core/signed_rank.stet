@@ -5,6 +5,7 @@ part proofs/signed_rank
 import big { Nat }
 import ./binomials { Binomials }
 import ./distribution
+import ./fallback
 import ./matchup { Matchup }
 import ./p_value { PValue, Ratio }
 import ./ranking { are_ranks }
@@ -43,7 +44,7 @@ pub fn of_ranks(
   highest = i128(ranks.size) * (ranks.size + 1)
   total = Total { observed: ranks[..wins].sum(rank => i128(rank)), mean: highest / 2, highest }
   SignedRank {
-    p_value: p_value.count_or_approximate(
+    p_value: fallback.count_or_approximate(
       work_limit,
       (edit budget) => exact(ranks, total, alternative, edit budget),
       () => total.normal_chance(alternative, variance(ranks)),
