@@ -13,6 +13,7 @@ import ./core/p_value
 import ./core/pairs
 import ./core/rank_sum as two_samples
 import ./core/ranking
+import ./core/ratios
 import ./core/signed_rank as paired
 import ./core/tails
 import ./core/work { Budget }
@@ -22,7 +23,7 @@ pub type KruskalWallis = many_samples.KruskalWallis
 pub type Matchup = matchup.Matchup
 pub type Pair = pairs.Pair
 pub type PValue = p_value.PValue
-pub type Ratio = p_value.Ratio
+pub type Ratio = ratios.Ratio
 pub type RankSum = two_samples.RankSum
 pub type SignedRank = paired.SignedRank
 

@@ -1,6 +1,7 @@
 // The one place that chooses between counting a p-value and approximating it.
 
-import ./p_value { PValue, Ratio }
+import ./p_value { PValue }
+import ./ratios { Ratio }
 import ./work { Budget, OverLimit }
 
 pub fn count_or_approximate(

@@ -2,8 +2,7 @@
 
 part proofs/holm
 
-import big { Integer, Nat }
-import ./p_value { PValue, Ratio }
+import ./p_value { PValue }
 import ./proofs/fractions { Fraction }
 
 // Returns each p-value adjusted, in its place. One approximate p-value can move all the others, so
@@ -96,10 +95,7 @@ fn is_below(a: PValue, b: PValue) -> Bool {
   claim if a is :exact(_) and b is :exact(_) { result == not fraction(b).is_at_most(fraction(a)) }
   claim if a is :approximate(x) and b is :approximate(y) { result == (x < y) }
 
-  if a is :exact(x) and b is :exact(y) {
-    return x.extreme.mul(y.all).compare(y.extreme.mul(x.all)) < 0
-  }
-
+  if a is :exact(x) and b is :exact(y) { return x.is_below(y) }
   a.value() < b.value()
 }
 
@@ -111,11 +107,7 @@ fn times(p: PValue, n: Size) -> PValue {
   claim if is_valid(p) { is_within_bounds(result, p) }
 
   match p {
-    :exact(ratio) => {
-      extreme = ratio.extreme.mul(Nat.from_u64(u64(n)))
-      if extreme.compare(ratio.all) <= 0 { return :exact(Ratio { extreme, all: ratio.all }) }
-      :exact(Ratio { extreme: Nat.from_u64(1), all: Nat.from_u64(1) })
-    }
+    :exact(ratio) => :exact(ratio.times(n))
     :approximate(chance) => :approximate(min(chance * F64(n), 1.0))
   }
 }
@@ -123,12 +115,8 @@ fn times(p: PValue, n: Size) -> PValue {
 // Returns the least float that isn't below a p-value. The nearest one may be, or may even be 0, and
 // then so could the adjusted value.
 fn rounded_up(p: PValue) -> F64 {
-  nearest = p.value()
-  :exact(ratio) = p else return nearest
-
-  // A float has 53 bits, so this one is `digits` over 2^(53 - exponent).
-  (fraction, exponent) = nearest.frexp()
-  digits = Integer.from_float(fraction.ldexp(53)) else panic("a p-value is finite")
-  is_low = digits.magnitude.mul(ratio.all).compare(ratio.extreme.shl(53 - exponent)) < 0
-  if is_low { nearest.nextafter(1.0) } else { nearest }
+  match p {
+    :exact(ratio) => ratio.rounded_up()
+    :approximate(chance) => chance
+  }
 }

@@ -8,9 +8,10 @@ import ./chi_squared
 import ./deal_counter { Hand, groups_of }
 import ./fallback
 import ./matchup { Matchup }
-import ./p_value { PValue, Ratio }
+import ./p_value { PValue }
 import ./rank_sum
 import ./ranking
+import ./ratios { Ratio }
 import ./work { Budget, allocation_steps }
 import ./proofs/deal_spec { Group, bar_of, empty_groups, passes, passing_deals }
 

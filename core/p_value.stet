@@ -3,11 +3,7 @@
 part short_form, proofs/short_form
 
 import big { Nat }
-
-// Of `all` the arrangements that luck could have produced, `extreme` are at least as extreme as the
-// observed one, which is among them. The ratio isn't reduced. Once it's adjusted, only its value
-// means anything.
-pub data Ratio { extreme: Nat, all: Nat } where not extreme.is_zero() and extreme.compare(all) <= 0
+import ./ratios { Ratio }
 
 // The chance of so extreme a result by luck. It's approximate only if counting would have passed
 // the work limit, or if it was adjusted along with one that's approximate.
@@ -16,8 +12,7 @@ pub type PValue = exact(Ratio) | approximate(F64)
 // Returns the p-value as a number from 0 to 1. An exact one is rounded to the nearest F64.
 pub fn PValue.value(self) -> F64 {
   match self {
-    :exact(ratio) => ratio.extreme.to_integer().divide_to_float(ratio.all.to_integer())
-      else panic("a Ratio is between 0 and 1")
+    :exact(ratio) => ratio.nearest_float()
     :approximate(chance) => chance
   }
 }

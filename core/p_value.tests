@@ -1,14 +1,10 @@
 import sim
 import tasks
 
-fn ratio(extreme: u64, all: u64) -> Ratio {
-  Ratio { extreme: Nat.from_u64(extreme), all: Nat.from_u64(all) }
-}
-
 test "a p-value always prints with its label" {
-  expect "{PValue.exact(ratio(2, 70))}" == "0.0286 (exact)"
+  expect "{PValue.exact(Ratio.of(2, 70))}" == "0.0286 (exact)"
   expect "{PValue.approximate(0.03)}" == "0.03 (approximate)"
-  expect "{PValue.exact(ratio(7, 7))}" == "1 (exact)"
+  expect "{PValue.exact(Ratio.of(7, 7))}" == "1 (exact)"
   expect "{PValue.approximate(0.09996)}" == "0.1 (approximate)"
   expect "{PValue.approximate(1.23456e-40)}" == "1.23e-40 (approximate)"
   expect "{PValue.approximate(0.0)}" == "<1e-300 (approximate)"

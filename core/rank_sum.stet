@@ -7,8 +7,9 @@ import ./binomials { Binomials, binomial, symmetry }
 import ./distribution
 import ./fallback
 import ./matchup { Matchup }
-import ./p_value { PValue, Ratio }
+import ./p_value { PValue }
 import ./ranking { Tie, are_ranks, ranks_in }
+import ./ratios { Ratio }
 import ./subsets { Span }
 import ./tails { Alternative, Total, count_extreme }
 import ./work { Budget }

@@ -40,8 +40,7 @@ pub fn PValue.short_form(self) -> Text {
 // Returns -1, 0 or 1 if the p-value is below, at or above n / 1,000.
 fn PValue.compare_to_thousandths(self, n: Size) -> Int {
   match self {
-    :exact(ratio) =>
-      ratio.extreme.mul(Nat.from_u64(1000)).compare(ratio.all.mul(Nat.from_u64(u64(n))))
+    :exact(ratio) => ratio.compare_to(Nat.from_u64(u64(n)), Nat.from_u64(1000))
     :approximate(chance) => {
       if chance.is_nan() { panic("a NaN isn't a p-value") }
 
@@ -60,19 +59,6 @@ fn PValue.nearest_thousandths(self) -> Int {
 
   match self {
     :exact(ratio) => ratio.nearest_thousandths()
-    :approximate(chance) => {
-      // A float has 53 bits, so one above 2^-10 is exactly a whole number over 2^62.
-      top = (chance * F64(1 << 62)).to_int() else panic("it's below 1")
-      Ratio { extreme: Nat.from_u64(u64(top)), all: Nat.from_u64(1 << 62) }.nearest_thousandths()
-    }
+    :approximate(chance) => Ratio.of_float(chance).nearest_thousandths()
   }
-}
-
-// A half rounds up.
-fn Ratio.nearest_thousandths(self) -> Int {
-  claim @rounds_to(result)
-
-  division = @extreme.mul(Nat.from_u64(2000)).div_rem(@all) else panic("`all` isn't 0")
-  halves = division.quotient.to_u64() else panic("a Ratio is at most 1")
-  (Int(halves) + 1) / 2
 }

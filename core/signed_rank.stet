@@ -7,8 +7,9 @@ import ./binomials { Binomials }
 import ./distribution
 import ./fallback
 import ./matchup { Matchup }
-import ./p_value { PValue, Ratio }
+import ./p_value { PValue }
 import ./ranking { are_ranks }
+import ./ratios { Ratio }
 import ./subsets
 import ./tails { Alternative, Total, is_p_value }
 import ./work { Budget, allocation_steps }

@@ -3,7 +3,7 @@
 part proofs/tails
 
 import big { Nat }
-import ./p_value { Ratio }
+import ./ratios { Ratio }
 import ./subsets { Span }
 import ./proofs/arrangements { within }
 

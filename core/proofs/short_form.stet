@@ -27,8 +27,3 @@ spec fn figure_in(text: [u8]) -> Int {
   if text.size != 3 or text.any(byte => not ('0' <= byte <= '9')) { return -1 }
   100 * (text[0] - '0') + 10 * (text[1] - '0') + (text[2] - '0')
 }
-
-// The ratio is from half a thousandth below the figure to just under half a thousandth above it.
-spec fn Ratio.rounds_to(self, figure: Int) -> Bool {
-  (2 * figure - 1) * @all.value() <= 2000 * @extreme.value() < (2 * figure + 1) * @all.value()
-}
