@@ -86,15 +86,9 @@ pub fn rank_sum<T>(
     every value in first + second { at_most(value, value) }
   }
 
-  if first.is_empty() { fail :empty_sample(0) }
-  if second.is_empty() { fail :empty_sample(1) }
-
-  var pool = List<read T>()
-  for value in first { pool.push(value) }
-  for value in second { pool.push(value) }
-  ranks = ranking.ranks(pool, (a, b) => at_most(a, b)) catch _ { fail :not_an_order }
-  prove identical(pool, first + second)
-  prove if ranking.is_order(first + second, at_most) { ranks == their_ranks }
+  samples = [first, second]
+  check_sizes(samples)
+  ranks = pooled_ranks(samples, at_most)
   two_samples.of_ranks(ranks, first.size, alternative, work_limit)
 }
 
@@ -157,10 +151,9 @@ pub fn kruskal_wallis<T>(
     every value in values { at_most(value, value) }
   }
 
-  if samples.size < 2 { fail :too_few_samples }
-  if samples.find_where(sample => sample.is_empty()) is some(at) { fail :empty_sample(at) }
-
-  ranks = pooled_ranks(samples, at_most)
+  slices = samples.map(sample => sample[..])
+  check_sizes(slices)
+  ranks = pooled_ranks(slices, at_most)
   many_samples.of_ranks(ranks, samples.map(sample => sample.size), work_limit)
 }
 
@@ -236,12 +229,10 @@ pub fn pairwise<T>(
     every pair in result { holm.is_within_bounds(pair.adjusted, pair.p_value) }
   }
 
-  if samples.size < 2 { fail :too_few_samples }
-  if samples.find_where(sample => sample.is_empty()) is some(at) { fail :empty_sample(at) }
+  slices = samples.map(sample => sample[..])
+  check_sizes(slices)
   if control is some(at) and not (0 <= at < samples.size) { fail :no_such_control(at) }
-
-  // Any two samples can be in order when all of them together aren't.
-  _ = pooled_ranks(samples, at_most)
+  check_order(slices, at_most)
 
   positions = pairs.positions(samples.size, control)
   tests = positions.map(((first, second)) => {
@@ -259,8 +250,19 @@ pub fn pairwise<T>(
   })
 }
 
+// Refuses fewer than two samples, and then the first empty one.
+fn check_sizes<T>(samples: [[T]]) fails Problem {
+  if samples.size < 2 { fail :too_few_samples }
+  if samples.find_where(sample => sample.is_empty()) is some(at) { fail :empty_sample(at) }
+}
+
+// Refuses samples that can't be ranked all together, though any two of them may be in order.
+fn check_order<T>(samples: [[T]], at_most: fn(T, T) -> Bool) fails Problem {
+  _ = pooled_ranks(samples, at_most)
+}
+
 // Ranks the values of all the samples together, one sample after another.
-fn pooled_ranks<T>(samples: [List<T>], at_most: fn(T, T) -> Bool) -> List<Int> fails Problem {
+fn pooled_ranks<T>(samples: [[T]], at_most: fn(T, T) -> Bool) -> List<Int> fails Problem {
   spec values = samples.flat_map(sample => sample)
   claim if ranking.is_order(values, at_most) {
     succeeds and result == ranking.ranks_by(values, at_most)
@@ -274,6 +276,7 @@ fn pooled_ranks<T>(samples: [List<T>], at_most: fn(T, T) -> Bool) -> List<Int> f
   claim if succeeds and values.size <= 200 { ranking.agrees_with(values, result, at_most) }
 
   var pool = List<read T>()
+  pool.reserve(samples.sum(sample => sample.size))
   for sample in samples {
     for value in sample { pool.push(value) }
   }
