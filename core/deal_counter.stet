@@ -62,17 +62,64 @@ pub fn count(
 
   // The last tie can only fill what room is left, so the largest is cheapest there.
   last = ties.remove(ties.find_max_by(tie => tie.size) else panic("there is a tie"))
+  proof any_order_will_do(rising_sizes, sizes, ties, last, old ties, bar)
 
   // Every partial deal can be finished, so no count is above `all`.
-  var table = Table { width: all.limbs.size }
-  spec ranks = still_to_deal(ties, last)
-  undealt = rising_sizes.map(size => Hand { size, room: size, total: 0 })
-  proof first_state(undealt, rising_sizes, sizes, ties, last, old ties, bar)
-  table.add(undealt, [1], [1], proof_only(ranks), bar)
+  table = Table.undealt(rising_sizes, all.limbs.size, proof_only(still_to_deal(ties, last)), bar)
+    .after_each(ties, rising_sizes, edit binomials, edit budget, proof_only(last), bar)
+  accepted = table.accepted_after(
+    last,
+    accepts,
+    accept_steps,
+    edit binomials,
+    edit budget,
+    proof_only(rising_sizes),
+    bar,
+  )
 
-  growing = ties_that_fit(ties, rising_sizes[rising_sizes.size - 1])
+  Tally { accepted, all }
+}
+
+// Returns the table whose one state has an empty hand of each size. All the `ranks` are to come.
+fn Table.undealt(
+  sizes: [Int],
+  width: Size,
+  ranks: ProofOnly<List<Int>>,
+  bar: ProofOnly<Bar>,
+) -> Table {
+  proved require sizes.size > 0, every size in sizes { size >= 0 }
+  proved require is_rising(sizes), ranks.size == sizes.sum()
+  claim result.is_for(sizes, ranks.size)
+  claim result.passing(ranks, bar) == passing_deals(empty_groups(sizes), ranks, bar)
+
+  var table = Table { width }
+  hands = sizes.map(size => Hand { size, room: size, total: 0 })
+  proof first_state(hands, sizes, ranks, bar)
+  table.add(hands, [1], [1], ranks, bar)
+  table
+}
+
+// Deals each of these ties in turn, which leaves only the `last` to come. The sizes must be rising.
+fn Table.after_each(
+  take self,
+  ties: [Tie],
+  sizes: [Int],
+  edit binomials: Binomials,
+  edit budget: Budget,
+  last: ProofOnly<Tie>,
+  bar: ProofOnly<Bar>,
+) -> Table {
+  proved require @is_for(sizes, still_to_deal(ties, last).size)
+  spec passing = (old self).passing(still_to_deal(ties, last), bar)
+  claim if succeeds { result.is_for(sizes, last.size) }
+  claim if succeeds {
+    result.passing(repeated(last.rank, last.size), bar) == passing
+  }
+
+  var table = self
+  growing = ties_that_fit(ties, sizes[sizes.size - 1])
   for done, tie in ties {
-    invariant table.is_for(rising_sizes, still_to_deal(ties[done..], last).size)
+    invariant table.is_for(sizes, still_to_deal(ties[done..], last).size)
     invariant table.passing(still_to_deal(ties[done..], last), bar) == passing
 
     // While the largest group has room for every tie so far, the table can't shrink.
@@ -80,45 +127,69 @@ pub fn count(
 
     spec later = still_to_deal(ties[done + 1..], last)
     prove still_to_deal(ties[done..], last) == later + repeated(tie.rank, tie.size)
-    ways = splits(tie.size, rising_sizes, edit binomials, edit budget)
-    table = table.after(tie, ways, edit budget, proof_only(rising_sizes), proof_only(later), bar)
+    ways = splits(tie.size, sizes, edit binomials, edit budget)
+    table = table.after(tie, ways, edit budget, proof_only(sizes), proof_only(later), bar)
+  }
+
+  table
+}
+
+// Fills each state's hands with the last tie, and counts the deals whose full hands pass `accepts`.
+fn Table.accepted_after(
+  self,
+  last: Tie,
+  accepts: fn([Hand]) -> Bool,
+  accept_steps: i128,
+  edit binomials: Binomials,
+  edit budget: Budget,
+  sizes: ProofOnly<List<Int>>,
+  bar: ProofOnly<Bar>,
+) -> Nat {
+  proved require @is_for(sizes, last.size)
+  spec tests_bar = every hands: List<Hand> {
+    if accepts(hands) returns answer { answer == passes(groups_of(hands), bar) }
   }
 
   spec last_ranks = repeated(last.rank, last.size)
-  prove table.is_for(rising_sizes, last.size) and table.passing(last_ranks, bar) == passing
+  claim if succeeds and tests_bar { result.value() == @passing(last_ranks, bar) }
+
   spec var done = 0
   var accepted = Nat.zero(), full = List<Hand>()
-  for hands, start in table.states {
-    invariant 0 <= done <= table.states.size
-    invariant if tests_bar {
-      accepted.value() == table.first_passing(done, last_ranks, bar)
-    }
+  for hands, start in @states {
+    invariant 0 <= done <= @states.size
+    invariant if tests_bar { accepted.value() == @first_passing(done, last_ranks, bar) }
 
-    prove done < table.states.size
-      and identical(table.states.entry_list()[done].key, hands)
-      and table.states.entry_list()[done].value == start
-    prove is_state(hands, rising_sizes, last.size)
-    prove table.first_passing(done + 1, last_ranks, bar)
-      == table.first_passing(done, last_ranks, bar)
-        + count_from(table.counts, start, table.width) * passing_from(hands, last_ranks, bar)
+    prove done < @states.size
+      and identical(@states.entry_list()[done].key, hands)
+      and @states.entry_list()[done].value == start
+    prove is_state(hands, sizes, last.size)
+    prove @first_passing(done + 1, last_ranks, bar)
+      == @first_passing(done, last_ranks, bar)
+        + count_from(@counts, start, @width) * passing_from(hands, last_ranks, bar)
     spec done += 1
-    budget.spend(accept_steps + sizes.size)
-    full.clear()
-    for i, hand in hands {
-      invariant is_filled(full, hands[..i], last.rank)
-
-      full.push(hand.taking(hand.room, last.rank))
-    }
-
-    proof last_state(full, hands, rising_sizes, last, bar)
+    budget.spend(accept_steps + hands.size)
+    fill_up(edit full, hands, last.rank)
+    proof last_state(full, hands, sizes, last, bar)
     if not accepts(full) { continue }
 
     endings = binomials.deal(hands.map(hand => hand.room), edit budget)
-    budget.spend(4 * allocation_steps + i128(table.width) * endings.limbs.size)
-    accepted = accepted.add(Nat.from_limbs(table.count(start)).mul(endings))
+    budget.spend(4 * allocation_steps + i128(@width) * endings.limbs.size)
+    accepted = accepted.add(Nat.from_limbs(@deals_at(start)).mul(endings))
   }
 
-  Tally { accepted, all }
+  accepted
+}
+
+// Sets `full` to the hands once each has filled its room with this rank.
+inline fn fill_up(edit full: List<Hand>, hands: [Hand], rank: Int) {
+  claim is_filled(full, hands, rank)
+
+  full.clear()
+  for i, hand in hands {
+    invariant is_filled(full, hands[..i], rank)
+
+    full.push(hand.taking(hand.room, rank))
+  }
 }
 
 // Returns how many ties, from the first on, fit into one group of this size.
@@ -222,7 +293,7 @@ fn Table.after(
       budget.spend(move_steps(hands.size) + i128(@width) * (split.ways.limbs.size + 4))
       deal_shares(edit dealt, hands, split.shares, tie.rank)
       proof next_state(dealt, hands, split.shares, sizes, round)
-      next.add(dealt, @count(start), split.ways.limbs, later, bar)
+      next.add(dealt, @deals_at(start), split.ways.limbs, later, bar)
       budget.hold(i128(next.states.size) * charged_state_words(hands.size, @width))
     }
 
@@ -270,16 +341,16 @@ fn Hand.taking(self, share: Int, rank: Int) -> Hand {
   Hand { size: @size, room: @room - share, total: @total + i128(share) * rank }
 }
 
-// Adds `count` times `ways` to a state's count.
+// Adds to a state's count some `deals` that each lead to it in this many `ways`.
 fn Table.add(
   edit self,
   hands: List<Hand>,
-  count: [u64],
+  deals: [u64],
   ways: [u64],
   later: ProofOnly<List<Int>>,
   bar: ProofOnly<Bar>,
 ) {
-  spec added = limbs_value(count) * limbs_value(ways)
+  spec added = limbs_value(deals) * limbs_value(ways)
   claim @passing(later, bar)
     == (old self).passing(later, bar) + added * passing_from(hands, later, bar)
   claim every state, _ in @states { state == hands or (old @states).has(state) }
@@ -298,12 +369,13 @@ fn Table.add(
     bar,
   )
 
-  words.add_product(edit @counts[start..start + @width], count, ways)
+  words.add_product(edit @counts[start..start + @width], deals, ways)
   spec at = entries.find_where(entry => entry.key == hands) else 0
   proof one_count_changes(entries, at, grown, @counts, @width, added, later, bar)
 }
 
-fn Table.count(self, start: Int) -> [u64] {
+// Returns the number of deals that lead to the state whose words begin at `start`.
+fn Table.deals_at(self, start: Int) -> [u64] {
   claim limbs_value(result) == count_from(@counts, start, @width)
 
   @counts[start..start + @width]

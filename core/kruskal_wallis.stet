@@ -107,6 +107,8 @@ fn exact(observed: [Hand], ranks: [Int], edit budget: Budget) -> Ratio {
 
   ties = ranking.ties_of(ranks)
   proof deal_spec.order_of_ranks_is_ignored(empty_groups(sizes), ranking.ranks_in(ties), ranks, bar)
+
+  // allow(slow-guard): it adds up the ties and the sizes, once for each test.
   tally = deal_counter.count(
     ties,
     sizes,

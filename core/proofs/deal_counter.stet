@@ -233,8 +233,8 @@ proof fn every_value_is_dealt(ties: [Tie], last: Tie, rank: Int) {
   }
 }
 
-proof fn first_state(
-  undealt: [Hand],
+// Neither sorting the groups nor keeping one tie for last changes how many deals pass.
+proof fn any_order_will_do(
   rising: [Int],
   sizes: [Int],
   ties: [Tie],
@@ -245,19 +245,14 @@ proof fn first_state(
   require sizes.size > 0,
     every size in sizes { size >= 0 },
     all_ties.sum(tie => tie.size) == sizes.sum()
-  require is_permutation(rising, sizes),
-    is_rising(rising),
-    groups_of(undealt) == empty_groups(rising)
-  require is_permutation(ties + [last], all_ties)
+  require is_permutation(rising, sizes), is_permutation(ties + [last], all_ties)
 
   spec ranks = still_to_deal(ties, last)
-  claim is_state(undealt, rising, ranks.size)
-  claim passing_from(undealt, ranks, bar)
+  claim ranks.size == rising.sum()
+  claim passing_deals(empty_groups(rising), ranks, bar)
     == passing_deals(empty_groups(sizes), ranks_in(all_ties), bar)
 
   every_value_is_dealt(ties, last, 0)
-  prove ranks.size == rising.sum()
-  prove empty_groups(rising).sum(group => group.room) == rising.sum()
   prove every rank in ranks + ranks_in(all_ties) {
     ranks.count_of(rank) == ranks_in(all_ties).count_of(rank)
   } by {
@@ -268,6 +263,15 @@ proof fn first_state(
 
   deal_spec.order_of_groups_is_ignored(empty_groups(rising), empty_groups(sizes), ranks, bar)
   deal_spec.order_of_ranks_is_ignored(empty_groups(sizes), ranks, ranks_in(all_ties), bar)
+}
+
+proof fn first_state(hands: [Hand], sizes: [Int], ranks: [Int], bar: Bar) {
+  require sizes.size > 0, every size in sizes { size >= 0 }, is_rising(sizes)
+  require groups_of(hands) == empty_groups(sizes), ranks.size == sizes.sum()
+  claim is_state(hands, sizes, ranks.size)
+  claim passing_from(hands, ranks, bar) == passing_deals(empty_groups(sizes), ranks, bar)
+
+  prove empty_groups(sizes).sum(group => group.room) == sizes.sum()
 }
 
 proof fn last_state(full: [Hand], hands: [Hand], sizes: [Int], last: Tie, bar: Bar) {
