@@ -232,10 +232,13 @@ pub fn pairwise<T>(
   slices = samples.map(sample => sample[..])
   check_sizes(slices)
   if control is some(at) and not (0 <= at < samples.size) { fail :no_such_control(at) }
+  prove identical(slices.flat_map(sample => sample), values)
   check_order(slices, at_most)
 
   positions = pairs.positions(samples.size, control)
   tests = positions.map(((first, second)) => {
+    // The search that finds this by itself is long, and doesn't always succeed.
+    proof ranking.any_two_are_in_order(samples, first, second, at_most)
     rank_sum(samples[first], samples[second], at_most, alternative, work_limit)
   })
 

@@ -63,3 +63,16 @@ proof fn rank_in_run<T: Exact>(
   require every i, other in values { at_most(other, value) == (i < end) }
   claim doubled_rank(values, value, at_most) == start + 1 + end
 }
+
+// If all the samples are in order together, so are any two of them.
+pub proof fn any_two_are_in_order<T: Exact>(
+  samples: [List<T>],
+  first: Int,
+  second: Int,
+  at_most: fn(T, T) -> Bool,
+) {
+  require 0 <= first < samples.size, 0 <= second < samples.size
+  claim if is_order(samples.flat_map(sample => sample), at_most) {
+    is_order(samples[first] + samples[second], at_most)
+  }
+}
