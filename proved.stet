@@ -264,8 +264,6 @@ proof fn pairs_add_up(first: [Int], second: [Int]) {
   if first.last() is some(last) {
     rest = first[..first.size - 1]
     pairs_add_up(rest, second)
-    prove second.sum(b => first.count(a => a <= b))
-      == second.sum(b => rest.count(a => a <= b)) + second.count(b => last <= b)
   }
 }
 

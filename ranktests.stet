@@ -232,7 +232,6 @@ pub fn pairwise<T>(
   slices = samples.map(sample => sample[..])
   check_sizes(slices)
   if control is some(at) and not (0 <= at < samples.size) { fail :no_such_control(at) }
-  prove identical(slices.flat_map(sample => sample), values)
   check_order(slices, at_most)
 
   positions = pairs.positions(samples.size, control)

@@ -97,6 +97,7 @@ fn Entry.toward(self, n: Size, k: Size) -> Entry {
   claim result.k == @k + (k - @k).sign() and result.n == if k == @k { @n - 1 } else { @n }
 
   if k > @k {
+    // Along a row, each number is (n - k + 1) / k times the one before.
     proof along_row(@n, @k + 1)
     @neighbor(@n, @k + 1, @n - @k, @k + 1)
   } else if k < @k {

@@ -126,7 +126,6 @@ fn Table.after_each(
     budget.foresee(i128(growing - done) * table.states.size * move_steps(sizes.size))
 
     spec later = still_to_deal(ties[done + 1..], last)
-    prove still_to_deal(ties[done..], last) == later + repeated(tie.rank, tie.size)
     ways = splits(tie.size, sizes, edit binomials, edit budget)
     table = table.after(tie, ways, edit budget, proof_only(sizes), proof_only(later), bar)
   }
@@ -156,16 +155,8 @@ fn Table.accepted_after(
   spec var done = 0
   var accepted = Nat.zero(), full = List<Hand>()
   for hands, start in @states {
-    invariant 0 <= done <= @states.size
     invariant if tests_bar { accepted.value() == @first_passing(done, last_ranks, bar) }
 
-    prove done < @states.size
-      and identical(@states.entry_list()[done].key, hands)
-      and @states.entry_list()[done].value == start
-    prove is_state(hands, sizes, last.size)
-    prove @first_passing(done + 1, last_ranks, bar)
-      == @first_passing(done, last_ranks, bar)
-        + count_from(@counts, start, @width) * passing_from(hands, last_ranks, bar)
     spec done += 1
     budget.spend(accept_steps + hands.size)
     fill_up(edit full, hands, last.rank)
@@ -185,11 +176,7 @@ inline fn fill_up(edit full: List<Hand>, hands: [Hand], rank: Int) {
   claim is_filled(full, hands, rank)
 
   full.clear()
-  for i, hand in hands {
-    invariant is_filled(full, hands[..i], rank)
-
-    full.push(hand.taking(hand.room, rank))
-  }
+  for hand in hands { full.push(hand.taking(hand.room, rank)) }
 }
 
 // Returns how many ties, from the first on, fit into one group of this size.
@@ -315,7 +302,6 @@ inline fn deal_shares(edit dealt: List<Hand>, hands: [Hand], shares: [Int], rank
     dealt.push(hand.taking(shares[i], rank))
   }
 
-  prove groups_of(dealt) == tie_lemmas.with_shares(groups_of(hands), shares, rank)
   dealt.sort()
 }
 

@@ -39,6 +39,7 @@ proof fn along_column(n: Int, k: Int) {
   require n > 0
   claim binomial(n - 1, k) * n == binomial(n, k) * (n - k)
 
+  // This number is the sum of two neighbors in the row above, whose ratio is known.
   along_row(n - 1, k)
 }
 

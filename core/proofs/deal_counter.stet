@@ -270,8 +270,6 @@ proof fn first_state(hands: [Hand], sizes: [Int], ranks: [Int], bar: Bar) {
   require groups_of(hands) == empty_groups(sizes), ranks.size == sizes.sum()
   claim is_state(hands, sizes, ranks.size)
   claim passing_from(hands, ranks, bar) == passing_deals(empty_groups(sizes), ranks, bar)
-
-  prove empty_groups(sizes).sum(group => group.room) == sizes.sum()
 }
 
 proof fn last_state(full: [Hand], hands: [Hand], sizes: [Int], last: Tie, bar: Bar) {

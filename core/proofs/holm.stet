@@ -120,9 +120,6 @@ proof fn next_figure(
   claim is_figure(figure, own, all)
 
   fractions.times_rises(own, all.size - place, own, all.size - place)
-  prove figure.is_chance()
-    and product.is_at_most(figure)
-    and (place == 0 or previous.is_at_most(figure))
   prove every p in all {
     if p.is_at_most(own) { product_for(p, all).is_at_most(figure) }
   } by {

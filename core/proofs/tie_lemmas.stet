@@ -315,7 +315,6 @@ proof fn one_more_share(groups: [Group], start: [Int], share: Int, values: Int, 
       * after_share(with_shares(groups, start, round.rank), start.size, share, left, round)
 
   choosing_twice(values, start.sum(), share)
-  prove multinomial(start + [share]) == multinomial(start) * binomial(start.sum() + share, share)
   prove ways_to_start(start + [share], values)
     == ways_to_start(start, values) * binomial(left, share)
 }
