@@ -86,9 +86,8 @@ pub fn rank_sum<T>(
     every value in first + second { at_most(value, value) }
   }
 
-  samples = [first, second]
-  check_sizes(samples)
-  ranks = pooled_ranks(samples, at_most)
+  check_sizes([first.size, second.size])
+  ranks = pooled_ranks([first, second], sample => sample, at_most)
   two_samples.of_ranks(ranks, first.size, alternative, work_limit)
 }
 
@@ -151,10 +150,10 @@ pub fn kruskal_wallis<T>(
     every value in values { at_most(value, value) }
   }
 
-  slices = samples.map(sample => sample[..])
-  check_sizes(slices)
-  ranks = pooled_ranks(slices, at_most)
-  many_samples.of_ranks(ranks, samples.map(sample => sample.size), work_limit)
+  sizes = samples.map(sample => sample.size)
+  check_sizes(sizes)
+  ranks = pooled_ranks(samples, sample => sample[..], at_most)
+  many_samples.of_ranks(ranks, sizes, work_limit)
 }
 
 // Adjusts the p-values of several tests by Holm's method, and returns each in its place. If all are
@@ -229,10 +228,9 @@ pub fn pairwise<T>(
     every pair in result { holm.is_within_bounds(pair.adjusted, pair.p_value) }
   }
 
-  slices = samples.map(sample => sample[..])
-  check_sizes(slices)
+  check_sizes(samples.map(sample => sample.size))
   if control is some(at) and not (0 <= at < samples.size) { fail :no_such_control(at) }
-  check_order(slices, at_most)
+  check_order(samples, at_most)
 
   positions = pairs.positions(samples.size, control)
   tests = positions.map(((first, second)) => {
@@ -253,19 +251,24 @@ pub fn pairwise<T>(
 }
 
 // Refuses fewer than two samples, and then the first empty one.
-fn check_sizes<T>(samples: [[T]]) fails Problem {
-  if samples.size < 2 { fail :too_few_samples }
-  if samples.find_where(sample => sample.is_empty()) is some(at) { fail :empty_sample(at) }
+fn check_sizes(sizes: [Int]) fails Problem {
+  if sizes.size < 2 { fail :too_few_samples }
+  if sizes.find(0) is some(at) { fail :empty_sample(at) }
 }
 
 // Refuses samples that can't be ranked all together, though any two of them may be in order.
-fn check_order<T>(samples: [[T]], at_most: fn(T, T) -> Bool) fails Problem {
-  _ = pooled_ranks(samples, at_most)
+fn check_order<T>(samples: [List<T>], at_most: fn(T, T) -> Bool) fails Problem {
+  _ = pooled_ranks(samples, sample => sample[..], at_most)
 }
 
-// Ranks the values of all the samples together, one sample after another.
-fn pooled_ranks<T>(samples: [[T]], at_most: fn(T, T) -> Bool) -> List<Int> fails Problem {
-  spec values = samples.flat_map(sample => sample)
+// Ranks the values of all the samples together, one sample after another. `values_in` lets the
+// samples be Lists or slices, with no list of slices to build first.
+fn pooled_ranks<Sample, T>(
+  samples: [Sample],
+  values_in: fn(Sample) -> [T],
+  at_most: fn(T, T) -> Bool,
+) -> List<Int> fails Problem {
+  spec values = samples.flat_map(sample => values_in(sample))
   claim if ranking.is_order(values, at_most) {
     succeeds and result == ranking.ranks_by(values, at_most)
   }
@@ -278,9 +281,8 @@ fn pooled_ranks<T>(samples: [[T]], at_most: fn(T, T) -> Bool) -> List<Int> fails
   claim if succeeds and values.size <= 200 { ranking.agrees_with(values, result, at_most) }
 
   var pool = List<read T>()
-  pool.reserve(samples.sum(sample => sample.size))
   for sample in samples {
-    for value in sample { pool.push(value) }
+    for value in values_in(sample) { pool.push(value) }
   }
 
   prove identical(pool, values)
